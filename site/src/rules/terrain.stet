@@ -1,0 +1,58 @@
+// The shape of the land, and the way that water runs over it.
+import ./grid { Cell, cell_count }
+
+// Ground this high is bare rock, which soaks up nothing.
+pub const rock_line = 900
+
+// Meters above the sea.
+pub type Elevation = Int where 0 <= it <= 9000
+
+pub data Terrain { heights: List<Elevation> } where heights.size == cell_count
+
+pub fn Terrain.shaped(height_of: fn(Cell) -> Elevation) -> Terrain {
+  Terrain { heights: grid.all_cells().map(cell => height_of(cell)) }
+}
+
+pub fn Terrain.height(self, cell: Cell) -> Elevation { @heights[cell.index()] }
+
+pub fn Terrain.is_sea(self, cell: Cell) -> Bool { @height(cell) == 0 }
+
+pub fn Terrain.is_rock(self, cell: Cell) -> Bool { @height(cell) >= rock_line }
+
+// Whether water that gets here leaves the map.
+pub fn Terrain.is_outlet(self, cell: Cell) -> Bool { cell.is_on_edge() or @is_sea(cell) }
+
+// How steeply the ground falls to a neighbor. A diagonal step is about 7/5 as long as a straight
+// one.
+fn Terrain.fall(self, from: Cell, to: Cell) -> Int {
+  meters = @height(from) - @height(to)
+  if from.column == to.column or from.row == to.row { meters * 7 } else { meters * 5 }
+}
+
+// Returns the neighbor that's most steeply below a cell, or none if no neighbor is lower.
+pub fn Terrain.downhill(self, from: Cell) -> Cell? {
+  claim if result is some(to) { from.touches(to) and @height(to) < @height(from) }
+  claim every other: Cell {
+    if from.touches(other) {
+      match result {
+        some(to) => @fall(from, to) >= @fall(from, other)
+        none => @height(other) >= @height(from)
+      }
+    }
+  }
+
+  var best: Cell? = none, steepest = 0
+  neighbors = from.neighbors()
+  for done, neighbor in neighbors {
+    invariant steepest == (best.map(to => @fall(from, to)) else 0)
+    invariant every other in neighbors[..done] { @fall(from, other) <= steepest }
+
+    fall = @fall(from, neighbor)
+    if fall > steepest {
+      best = neighbor
+      steepest = fall
+    }
+  }
+
+  best
+}
