@@ -1,0 +1,80 @@
+// What becomes of rain once it has landed.
+import ./cactus { Cactus }
+import ./grid { Cell }
+import ./terrain { Terrain }
+
+// One whole unit of water on the ground. It has just come from `from`, which is the same as `at` if
+// it fell there.
+pub data Drop { from: Cell, at: Cell }
+
+pub type Ground {
+  pub readonly drops: List<Drop> = [],
+  // Each of these cells has soaked up one unit, and will take no more.
+  pub readonly damp: Set<Cell> = Set(),
+  // What each cactus has drunk, in the order of the cactuses.
+  pub readonly drunk: List<Int>,
+  pub readonly run_off: Int = 0,
+}
+  claim @run_off >= 0 and every units in @drunk { units >= 0 }
+
+pub fn Ground.new(cactus_count: Size) -> Ground {
+  claim result.total() == 0 and result.drunk.size == cactus_count
+
+  Ground { drunk: List.filled(cactus_count, 0) }
+}
+
+// All the water that has ever landed, wherever it is now.
+pub spec fn Ground.total(self) -> Int { @drops.size + @damp.size + @drunk.sum() + @run_off }
+
+pub fn Ground.catch_drop(edit self, cell: Cell) {
+  claim identical(self, Ground { ..old self, drops: @drops })
+  claim @drops == old @drops + [Drop { from: cell, at: cell }]
+
+  @drops.push(Drop { from: cell, at: cell })
+}
+
+// Gives every drop one turn, in which it's drunk, leaves the map, soaks in or runs one cell
+// downhill. A drop in a hollow that's already damp stays there.
+pub fn Ground.flow(edit self, terrain: Terrain, cactuses: [Cactus]) {
+  require @drunk.size == cactuses.size
+  claim @total() == old @total()
+  claim @drunk.size == cactuses.size
+
+  // Every drop starts from where one was, and never climbs, jumps or crosses level ground.
+  claim every drop in @drops { is_downhill(terrain, drop) }
+  claim every drop in @drops {
+    any before in old @drops { before.at == drop.from }
+  }
+
+  // A cactus loses nothing, and gains only what lay over its roots.
+  claim every i in 0..cactuses.size {
+    0 <= @drunk[i] - old @drunk[i] <= (old @drops).count(drop => cactuses[i].has_roots_in(drop.at))
+  }
+
+  waiting = replace(edit @drops, [])
+  for done, drop in waiting {
+    invariant @total() + waiting.size - done == old @total()
+
+    cell = drop.at
+    if cactuses.find_where(cactus => cactus.has_roots_in(cell)) is some(index) {
+      @drunk[index] += 1
+    } else if terrain.is_outlet(cell) {
+      @run_off += 1
+    } else if not terrain.is_rock(cell) and not @damp.has(cell) {
+      @damp.add(cell)
+    } else {
+      @drops.push(Drop { from: cell, at: terrain.downhill(cell) else cell })
+    }
+  }
+}
+
+// A drop either went to a lower neighbor, or stayed because there's none.
+pub spec fn is_downhill(terrain: Terrain, drop: Drop) -> Bool {
+  if drop.at == drop.from {
+    every other: Cell {
+      if drop.at.touches(other) { terrain.height(other) >= terrain.height(drop.at) }
+    }
+  } else {
+    drop.from.touches(drop.at) and terrain.height(drop.at) < terrain.height(drop.from)
+  }
+}

@@ -1,0 +1,39 @@
+const ada = Cactus { name: "Ada", cell: Cell { column: 40, row: 10 }, thirst: 3, limit: 5 }
+
+// It falls 10 m with each step east, so the last column of rock is 30.
+fn slope() -> Terrain { Terrain.shaped(cell => 1200 - 10 * cell.column) }
+
+fn after_rain(terrain: Terrain, cell: Cell, units: Int) -> Ground {
+  var ground = Ground(1)
+  for _ in 0..units { ground.catch_drop(cell) }
+  for _ in 0..200 { ground.flow(terrain, [ada]) }
+  ground
+}
+
+test "a cactus flowers from its thirst to its limit, with both included" {
+  expect [0, 1, 2, 3, 5, 6].map(total => ada.stage(total))
+    == [:waiting, :swelling, :swelling, :flowering, :flowering, :flooded]
+}
+
+test "rock sheds the rain, each cell of dry sand takes one unit, and the roots get the rest" {
+  ground = after_rain(slope(), Cell { column: 20, row: 11 }, 20)
+
+  // The sand is columns 31 to 38, and the roots begin at 39.
+  expect (ground.damp.size, ground.drunk[0], ground.run_off, ground.drops.size) == (8, 12, 0, 0)
+}
+
+test "water that misses the roots runs off the map" {
+  ground = after_rain(slope(), Cell { column: 20, row: 12 }, 100)
+  expect (ground.damp.size, ground.drunk[0], ground.run_off, ground.drops.size) == (88, 0, 12, 0)
+}
+
+test "a light shower soaks in before it gets anywhere" {
+  ground = after_rain(slope(), Cell { column: 20, row: 10 }, 8)
+  expect (ground.damp.size, ground.drunk[0]) == (8, 0)
+}
+
+test "water stands in a hollow, and doesn't climb out" {
+  bowl = Terrain.shaped(cell => 1000 + (cell.column - 60).abs() + (cell.row - 30).abs())
+  ground = after_rain(bowl, Cell { column: 50, row: 40 }, 4)
+  expect ground.drops.count(drop => drop.at == Cell { column: 60, row: 30 }) == 4
+}
