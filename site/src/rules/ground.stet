@@ -26,11 +26,16 @@ pub fn Ground.new(cactus_count: Size) -> Ground {
 // All the water that has ever landed, wherever it is now.
 pub spec fn Ground.total(self) -> Int { @drops.size + @damp.size + @drunk.sum() + @run_off }
 
-pub fn Ground.catch_drop(edit self, cell: Cell) {
+// Scatters rain over a cell and its neighbors. `seed` chooses which of them gets the first drop.
+pub fn Ground.catch_rain(edit self, center: Cell, units: Size, seed: Size) {
   claim identical(self, Ground { ..old self, drops: @drops })
-  claim @drops == old @drops + [Drop { from: cell, at: cell }]
+  claim @drops.size == old @drops.size + units and @drops[..old @drops.size] == old @drops
 
-  @drops.push(Drop { from: cell, at: cell })
+  patch = center.neighbors() + [center]
+  for unit in 0..units {
+    cell = patch[(seed + unit) % patch.size]
+    @drops.push(Drop { from: cell, at: cell })
+  }
 }
 
 // Gives every drop one turn, in which it's drunk, leaves the map, soaks in or runs one cell

@@ -5,7 +5,7 @@ fn slope() -> Terrain { Terrain.shaped(cell => 1200 - 10 * cell.column) }
 
 fn after_rain(terrain: Terrain, cell: Cell, units: Int) -> Ground {
   var ground = Ground(1)
-  for _ in 0..units { ground.catch_drop(cell) }
+  for _ in 0..units { ground.drops.push(Drop { from: cell, at: cell }) }
   for _ in 0..200 { ground.flow(terrain, [ada]) }
   ground
 }
@@ -36,4 +36,11 @@ test "water stands in a hollow, and doesn't climb out" {
   bowl = Terrain.shaped(cell => 1000 + (cell.column - 60).abs() + (cell.row - 30).abs())
   ground = after_rain(bowl, Cell { column: 50, row: 40 }, 4)
   expect ground.drops.count(drop => drop.at == Cell { column: 60, row: 30 }) == 4
+}
+
+test "rain is scattered evenly under the cloud, and stays on the map" {
+  var ground = Ground(0)
+  ground.catch_rain(Cell { column: 0, row: 0 }, 12, 5)
+  cell = Cell { column: each(0, 1), row: each(0, 1) }
+  expect ground.drops.count(drop => drop.at == cell) == 3
 }

@@ -1,0 +1,119 @@
+// One attempt at a landscape: the clouds that were sent, and where all their water is.
+import ./cactus { Cactus, Stage }
+import ./cloud { Cloud, Shot, Wind, full_load }
+import ./grid { Vector }
+import ./ground { Ground }
+import ./terrain { Terrain }
+
+// Everything that stays the same during a game.
+pub data World {
+  terrain: Frozen<Terrain>,
+  wind: Wind,
+  start: Vector,
+  cactuses: List<Cactus>,
+  cloud_count: Size,
+}
+
+// Where a cloud was at one tick, and how much it rained there.
+pub data Waypoint { position: Vector, altitude: Int, rain: Int }
+
+pub data Ledger { in_cloud: Int, on_ground: Int, in_sand: Int, in_cactuses: Int, off_map: Int }
+
+pub type Phase = aiming | drifting | draining | won | flooded | out_of_clouds
+
+pub type Game {
+  pub readonly world: World,
+  pub readonly sent: Int = 0,
+  pub readonly cloud: Cloud? = none,
+  pub readonly ground: Ground,
+  blown_away: Int = 0,
+}
+  // Every unit that was sent is in the cloud, has landed, or was carried off the map.
+  claim @sent * full_load == (@cloud?.water() else 0) + @ground.total() + @blown_away
+  claim @blown_away >= 0
+  claim 0 <= @sent <= @world.cloud_count
+  claim @ground.drunk.size == @world.cactuses.size
+
+pub fn Game.new(take world: World) -> Game { Game { ground: Ground(world.cactuses.size), world } }
+
+pub fn Game.ledger(self) -> Ledger {
+  spec parts = [
+    result.in_cloud,
+    result.on_ground,
+    result.in_sand,
+    result.in_cactuses,
+    result.off_map,
+  ]
+  claim parts.sum() == @sent * full_load
+  claim every units in parts { units >= 0 }
+
+  Ledger {
+    in_cloud: @cloud?.water() else 0,
+    on_ground: @ground.drops.size,
+    in_sand: @ground.damp.size,
+    in_cactuses: @ground.drunk.sum(),
+    off_map: @ground.run_off + @blown_away,
+  }
+}
+
+pub fn Game.stages(self) -> List<Stage> {
+  List.filled_by(@world.cactuses.size, i => @world.cactuses[i].stage(@ground.drunk[i]))
+}
+
+pub fn Game.phase(self) -> Phase {
+  spec is_still = @cloud is none and @ground.drops.is_empty()
+  spec all_flower = every i, cactus in @world.cactuses {
+    cactus.thirst <= @ground.drunk[i] <= cactus.limit
+  }
+
+  // Nobody wins while water that could flood a cactus is still on its way.
+  claim (result == :won) == (is_still and all_flower)
+
+  if @cloud is not none { return :drifting }
+  if not @ground.drops.is_empty() { return :draining }
+  stages = @stages()
+  if stages.has(:flooded) { return :flooded }
+  if stages.all(stage => stage == :flowering) { return :won }
+  if @sent < @world.cloud_count { :aiming } else { :out_of_clouds }
+}
+
+// Does nothing unless the game is waiting for a cloud.
+pub fn Game.send(edit self, shot: Shot) {
+  claim if old @phase() == :aiming { @sent == old @sent + 1 } else { identical(self, old self) }
+  claim identical(@ground, old @ground)
+
+  if @phase() != :aiming { return }
+  @cloud = Cloud(@world.start, shot)
+  @sent += 1
+}
+
+pub fn Game.is_moving(self) -> Bool { @phase() is :drifting | :draining }
+
+// Moves the runoff and the cloud on by one tick. Returns where the cloud got to, if it's over the
+// map.
+pub fn Game.tick(edit self) -> Waypoint? {
+  claim @sent == old @sent
+
+  @ground.flow(@world.terrain.value, @world.cactuses)
+  var drifting = try @cloud.take()
+  drifting.drift(@world.wind)
+  below = drifting.position.cell() else {
+    @blown_away += drifting.water()
+    return none
+  }
+
+  drifting.pass_over(@world.terrain.height(below))
+  rain = drifting.shed()
+  @ground.catch_rain(below, rain, drifting.water())
+  waypoint = Waypoint { position: drifting.position, altitude: drifting.altitude, rain }
+  if drifting.water() > 0 { @cloud = drifting }
+  waypoint
+}
+
+// Returns the first ticks of the flight that a shot would make.
+pub fn World.forecast(self, shot: Shot, ticks: Int) -> List<Waypoint> {
+  var trial = Game(self), route = List<Waypoint>()
+  trial.send(shot)
+  while route.size < ticks and trial.tick() is some(waypoint) { route.push(waypoint) }
+  route
+}

@@ -1,0 +1,70 @@
+import ./grid { Cell }
+
+const low = Shot { heading: 90, push: 50, height: 1000 }
+const high = Shot { heading: 90, push: 100, height: 2400 }
+
+// A cliff stands at column 10. Behind it, a trough of bare rock runs east along row 30 to one
+// cactus.
+fn trough(thirst: Int, limit: Int) -> World {
+  terrain = Terrain.shaped(cell => {
+    if cell.column < 10 { 0 } else { 1210 - 2 * cell.column + 20 * (cell.row - 30).abs() }
+  })
+
+  World {
+    terrain: Frozen.of(terrain),
+    wind: Wind { coast: Vector { x: 1.0 }, inland: Vector { x: 1.0 } },
+    start: Vector { x: 9.0, y: 30.0 },
+    cactuses: [Cactus { name: "Ada", cell: Cell { column: 100, row: 30 }, thirst, limit }],
+    cloud_count: 2,
+  }
+}
+
+pub fn played(world: World, shots: [Shot]) -> Game {
+  var game = Game(world)
+  for shot in shots {
+    game.send(shot)
+    while game.is_moving() { _ = game.tick() }
+  }
+
+  game
+}
+
+// The cloud's first tick takes it to column 11, which lifts it from 1000 m to 1288 m, for 96 units.
+// Five drops of the first shower land on the lip of the cliff, and run back to the sea.
+test "rain on a far mountain runs to the cactus, and the rest blows away" {
+  game = played(trough(90, 110), [low])
+  expect game.ledger()
+    == Ledger { in_cloud: 0, on_ground: 0, in_sand: 0, in_cactuses: 91, off_map: 5 + 304 }
+  expect game.phase() == :won
+}
+
+test "a cactus adds up the water from every cloud" {
+  expect played(trough(150, 182), [low]).phase() == :aiming
+  expect played(trough(150, 182), [low, low]).phase() == :won
+  expect played(trough(150, 181), [low, low]).phase() == :flooded
+}
+
+test "high clouds sail over, until there are none left" {
+  game = played(trough(90, 110), [high, high, low])
+  expect (game.phase(), game.sent, game.ledger().off_map) == (:out_of_clouds, 2, 800)
+}
+
+test "a cactus that flowers on its way to a flood doesn't win the game" {
+  var game = Game(trough(10, 60)), has_flowered = false
+  game.send(low)
+  while game.is_moving() {
+    _ = game.tick()
+    if game.stages() == [:flowering] { has_flowered = true }
+  }
+
+  expect has_flowered and game.phase() == :flooded
+}
+
+test "a forecast is the start of the real flight, even over wet ground" (shot: Shot) {
+  world = trough(900, 900)
+  var game = played(world, [low])
+  game.send(shot)
+  route = world.forecast(shot, 30)
+  expect not route.is_empty()
+  for waypoint in route { expect game.tick() == waypoint }
+}
