@@ -66,3 +66,8 @@ pub fn Vector.mix(self, other: Vector, share: F64) -> Vector { self + (other - s
 
 // Returns the cell that this position is in, or none if it's off the map.
 pub fn Vector.cell(self) -> Cell? { cell_at(try @x.round().to_int(), try @y.round().to_int()) }
+
+// A number from 0 up to 1 that looks random, and is always the same for a cell and a roll.
+pub fn Cell.dice(self, roll: Int) -> F64 {
+  ((F64(@index()) * 12.9898 + F64(roll) * 78.233).sin() * 43758.5453).floor_mod(1.0)
+}
