@@ -38,7 +38,7 @@ fn Landform.height(self, spot: Vector) -> Elevation {
   inland = min((bent.x - shore_column) / (plateau_column - shore_column), 1.0)
   base = inland * (base_height(bent) + 55.0 * @noise(3, 22.0, spot))
   mountains = @ridges.sum(ridge => ridge.height_at(bent)) + @peaks.sum(peak => peak.height_at(bent))
-  crags = 1.08 - 0.42 * @noise(4, 17.0, spot).abs()
+  crags = 1.14 - 0.45 * @noise(4, 19.0, spot).abs() - 0.16 * @noise(5, 7.0, spot).abs()
   (base + mountains * crags).to_int_clamped(1, 9000)
 }
 

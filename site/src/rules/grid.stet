@@ -12,6 +12,8 @@ pub data Cell { column: Column, row: Row }
 pub data Vector { x: F64 = 0.0, y: F64 = 0.0 }
 pub Vector is vector
 
+pub fn xy(x: F64, y: F64) -> Vector { Vector { x, y } }
+
 // Returns none for a place that's off the map.
 pub fn cell_at(column: Int, row: Int) -> Cell? {
   Cell { column: try Column.of(column), row: try Row.of(row) }
