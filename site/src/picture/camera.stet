@@ -40,3 +40,21 @@ pub fn ground_point(terrain: Terrain, cell: Cell) -> Vector {
     terrain.height(cell),
   )
 }
+
+// The height of the ground at any position, blended from the four cells around it.
+pub fn surface_height(terrain: Terrain, position: Vector) -> Int {
+  column = position.x.floor().to_int_clamped(0, grid.columns - 2)
+  row = position.y.floor().to_int_clamped(0, grid.rows - 2)
+  (east, south) =
+    ((position.x - F64(column)).clamp(0.0, 1.0), (position.y - F64(row)).clamp(0.0, 1.0))
+  across = [row, row + 1].map(side => {
+    F64(terrain.height(Cell { column, row: side })) * (1.0 - east)
+      + F64(terrain.height(Cell { column: column + 1, row: side })) * east
+  })
+
+  (across[0] * (1.0 - south) + across[1] * south).round().to_int_clamped()
+}
+
+pub fn surface_point(terrain: Terrain, position: Vector) -> Vector {
+  project(position, surface_height(terrain, position))
+}

@@ -41,6 +41,7 @@ pub fn stroke(pen: Pen, color: Str, width: F64) {
 
 pub fn polygon(pen: Pen, points: [Vector], color: Str) {
   outline(pen, points)
+  pen.close_path()
   pen.fill_style = color
   pen.fill()
 }

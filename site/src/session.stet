@@ -1,0 +1,57 @@
+// The state of play, and everything that the player can do to it.
+import ./levels
+import ./picture/survey { Survey }
+import ./rules/cloud { Shot }
+import ./rules/game { Game, Waypoint }
+
+const milliseconds_per_tick = 50.0
+const opening_shot = Shot { heading: 90, push: 50, height: 1200 }
+
+pub var game = Game(levels.all[0].world())
+pub var land = Frozen.of(Survey(@game.world))
+pub var shot = opening_shot
+
+// The flight of the latest cloud, as far as it has got.
+pub var trail: List<Waypoint> = []
+
+// How far the clock is from one tick to the next, from 0 up to 1.
+pub var between_ticks = 0.0
+
+pub live phase = @game.phase()
+pub live is_aiming = @phase == :aiming
+
+pub fn aim(wanted: Shot) {
+  if @is_aiming { @shot = wanted }
+}
+
+pub fn send() {
+  if not @is_aiming { return }
+  @game.send(@shot)
+  @trail = []
+  @between_ticks = 0.0
+}
+
+pub fn skip_ahead() {
+  while @game.is_moving() { tick() }
+}
+
+task play {
+  run while @game.is_moving()
+
+  var last_frame = await Window.next_frame()
+  loop {
+    now = await Window.next_frame()
+
+    // A hidden tab gets no frames, so a long gap counts as a short one.
+    @between_ticks += min(now - last_frame, 250.0) / milliseconds_per_tick
+    last_frame = now
+    while @between_ticks >= 1.0 and @game.is_moving() {
+      @between_ticks -= 1.0
+      tick()
+    }
+  }
+}
+
+fn tick() {
+  if @game.tick() is some(waypoint) { @trail.push(waypoint) }
+}

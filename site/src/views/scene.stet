@@ -1,0 +1,55 @@
+// Keeps the map's two canvases up to date. One has the land, and the other has all that moves.
+import browser
+import ../picture/camera
+import ../picture/paint { Pen }
+import ../picture/relief
+import ../picture/sky { Sighting }
+import ../picture/water
+import ../rules/game { Waypoint }
+import ../session
+
+pub fn draw_land(canvas: HTMLCanvasElement) {
+  pen = paint.fresh_pen(canvas, 2.0) else return
+  relief.draw(pen, session.game.world.terrain.value, session.land.value)
+}
+
+pub fn animate(canvas: HTMLCanvasElement) {
+  loop {
+    now = await Window.next_frame()
+    pen = paint.fresh_pen(canvas, sharpness()) else return
+    is_calm = Window.matches_media("(prefers-reduced-motion: reduce)")
+    draw_frame(pen, if is_calm { 0.0 } else { now / 1000.0 })
+  }
+}
+
+// A small screen gets a smaller canvas, since this one is painted for every frame.
+fn sharpness() -> F64 {
+  screen_pixels = F64(Window.size().0) * window.device_pixel_ratio
+  if screen_pixels > camera.width * 1.3 { 2.0 } else { 1.0 }
+}
+
+fn draw_frame(pen: Pen, seconds: F64) {
+  (world, ground, land) = (session.game.world, session.game.ground, session.land)
+  water.draw_damp(pen, land.value, ground)
+  water.draw_runoff(pen, land.value, ground, session.between_ticks)
+  sky.draw_wind(pen, world.wind, seconds)
+  if sighting() is some(seen) { sky.draw_cloud(pen, world.terrain.value, seen, seconds) }
+}
+
+// The cloud is drawn between its last two ticks, so that it glides on a screen of any speed.
+fn sighting() -> Sighting? {
+  start = Waypoint { position: session.game.world.start, altitude: session.shot.height, rain: 0 }
+  if session.is_aiming {
+    return Sighting { position: start.position, altitude: start.altitude }
+  }
+
+  cloud = try session.game.cloud
+  before = session.trail.get(session.trail.size - 2) else start
+  climb = F64(cloud.altitude - before.altitude) * session.between_ticks
+  Sighting {
+    position: before.position.mix(cloud.position, session.between_ticks),
+    altitude: before.altitude + climb.to_int_clamped(),
+    water: cloud.water(),
+    droplets: cloud.droplets,
+  }
+}

@@ -1,0 +1,44 @@
+import test_tabs { wait }
+import ../levels
+import ../player { aim, open_game, weather_at }
+import ../rules/cloud { Shot }
+import ../rules/game { Game }
+import ../rules/grid { xy }
+
+with test_tabs
+
+const shot = Shot { heading: 80, push: 70, height: 1400 }
+
+// From a cloud's position to the middle of its puffs.
+const to_middle = xy(0.0, -34.0)
+
+test "the cloud waits at the height that's set, and then flies where the rules take it" {
+  tab = open_game()
+  aim(tab, shot)
+  wait(500ms)
+  start = camera.project(xy(5.0, 38.0), 1400) + to_middle
+  expect weather_at(tab, start).a == 255
+
+  tab.click("Send the cloud")
+  wait(1250ms)
+  later = levels.all[0].world().forecast(shot, 20)[19]
+  expect weather_at(tab, start).a < 200
+  expect weather_at(tab, camera.project(later.position, later.altitude) + to_middle).a == 255
+}
+
+test "a wash turns blue while water runs down it, and is left green" {
+  var game = Game(levels.all[0].world())
+  game.send(shot)
+  for _ in 0..80 { _ = game.tick() }
+  busiest = game.ground.drops.max_by(drop => game.ground.drops.count(other => other == drop))
+  point = camera.ground_point(game.world.terrain.value, (busiest else panic("no runoff")).at)
+
+  tab = open_game()
+  aim(tab, shot)
+  tab.click("Send the cloud")
+  wait(4250ms)
+  expect weather_at(tab, point).b >= 240
+  tab.click("Skip ahead")
+  wait(500ms)
+  expect weather_at(tab, point).g > weather_at(tab, point).b
+}
