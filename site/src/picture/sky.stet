@@ -30,7 +30,7 @@ pub fn draw_cloud(pen: Pen, terrain: Terrain, seen: Sighting, seconds: F64) {
   }
 
   draw_rain(pen, base, below, min(seen.droplets, 46), 50.0 * size, seconds)
-  draw_puffs(pen, base, size, min(F64(seen.droplets) / 50.0, 1.0), seconds)
+  draw_puffs(pen, base, size, min(F64(seen.droplets) / 140.0, 1.0), seconds)
   pen.global_alpha = 1
 }
 

@@ -34,4 +34,4 @@ pub fn draw_runoff(pen: Pen, land: Survey, ground: Ground, between_ticks: F64) {
   }
 }
 
-fn stream_width(units: Int) -> F64 { min(1.2 + 1.4 * F64(units).sqrt(), 8.0) }
+fn stream_width(units: Int) -> F64 { min(1.0 + F64(units).sqrt(), 8.0) }

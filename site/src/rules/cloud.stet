@@ -3,13 +3,10 @@ import ./grid { Vector }
 import ./terrain { Elevation }
 
 // Every cloud sets out with this many units of water.
-pub const full_load = 400
+pub const full_load = 1000
 
 // A cloud stays at least this many meters above the ground.
 pub const clearance = 100
-
-// Each time that the ground lifts a cloud this far, it cools enough for one unit to condense.
-pub const meters_per_unit = 3
 
 // These rates are all for one tick.
 const sinking_meters = 4
@@ -71,11 +68,12 @@ pub fn Cloud.drift(edit self, wind: Wind) {
   @momentum *= momentum_kept
 }
 
-// Lets the cloud sink for one tick, unless the ground below holds it up or lifts it.
+// Lets the cloud sink for one tick, unless the ground below holds it up or lifts it. Each meter of
+// lift cools it enough for one unit to condense.
 pub fn Cloud.pass_over(edit self, ground: Elevation) {
   spec lift = max(ground + clearance - old @altitude, 0)
   claim @water() == old @water()
-  claim @droplets - old @droplets == min(lift / meters_per_unit, old @vapor)
+  claim @droplets - old @droplets == min(lift, old @vapor)
 
   // A cloud never flies through a mountain, and nothing but the ground raises it.
   claim ground + clearance <= @altitude <= old @altitude + lift
@@ -83,7 +81,7 @@ pub fn Cloud.pass_over(edit self, ground: Elevation) {
   before = @altitude
   @free_altitude -= sinking_meters
   @altitude = max(max(@free_altitude, before - settling_meters), ground + clearance)
-  condensed = min(max(@altitude - before, 0) / meters_per_unit, @vapor)
+  condensed = min(max(@altitude - before, 0), @vapor)
   @vapor -= condensed
   @droplets += condensed
 }

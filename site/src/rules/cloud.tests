@@ -30,12 +30,12 @@ test "a cloud sinks slowly over low ground, and keeps its water" {
   expect cloud.shed() == 0
 }
 
-test "a ridge wrings out a unit for every 3 m of lift, and its far side wrings out none" {
+test "a ridge wrings out a unit for every meter of lift, and its far side wrings out none" {
   var cloud = Cloud(Vector {}, Shot { heading: 90, push: 50, height: 1000 })
   cloud.pass_over(1110)
-  expect (cloud.altitude, cloud.droplets, cloud.vapor) == (1210, 70, 330)
+  expect (cloud.altitude, cloud.droplets, cloud.vapor) == (1210, 210, 790)
   cloud.pass_over(600)
-  expect (cloud.altitude, cloud.droplets) == (1188, 70)
-  expect cloud.shed() == 10
-  expect cloud.shed() == 9
+  expect (cloud.altitude, cloud.droplets) == (1188, 210)
+  expect cloud.shed() == 30
+  expect cloud.shed() == 26
 }

@@ -29,24 +29,24 @@ pub fn played(world: World, shots: [Shot]) -> Game {
   game
 }
 
-// The cloud's first tick takes it to column 11, which lifts it from 1000 m to 1288 m, for 96 units.
-// Five drops of the first shower land on the lip of the cliff, and run back to the sea.
+// The cloud's first tick takes it to column 11, which lifts it from 1000 m to 1288 m, for 288
+// units. Fourteen drops of the first shower land on the lip of the cliff, and run back to the sea.
 test "rain on a far mountain runs to the cactus, and the rest blows away" {
-  game = played(trough(90, 110), [low])
+  game = played(trough(270, 290), [low])
   expect game.ledger()
-    == Ledger { in_cloud: 0, on_ground: 0, in_sand: 0, in_cactuses: 91, off_map: 5 + 304 }
+    == Ledger { in_cloud: 0, on_ground: 0, in_sand: 0, in_cactuses: 274, off_map: 14 + 712 }
   expect game.phase() == :won
 }
 
 test "a cactus adds up the water from every cloud" {
-  expect played(trough(150, 182), [low]).phase() == :aiming
-  expect played(trough(150, 182), [low, low]).phase() == :won
-  expect played(trough(150, 181), [low, low]).phase() == :flooded
+  expect played(trough(500, 548), [low]).phase() == :aiming
+  expect played(trough(500, 548), [low, low]).phase() == :won
+  expect played(trough(500, 547), [low, low]).phase() == :flooded
 }
 
 test "high clouds sail over, until there are none left" {
-  game = played(trough(90, 110), [high, high, low])
-  expect (game.phase(), game.sent, game.ledger().off_map) == (:out_of_clouds, 2, 800)
+  game = played(trough(270, 290), [high, high, low])
+  expect (game.phase(), game.sent, game.ledger().off_map) == (:out_of_clouds, 2, 2000)
 }
 
 test "a cactus that flowers on its way to a flood doesn't win the game" {
