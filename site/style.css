@@ -1,29 +1,31 @@
 @import "stet/look";
 
-@palette { color: #4a78d0 }
+@palette { color: #ffcf87; gray: cool }
 
 :root {
   --font-heading: "Iowan Old Style", Palatino, Georgia, serif;
-  --background: #171a30;
-  --foreground: #f4efe6;
-  --card: #20243f;
-  --card-foreground: #f4efe6;
-  --popover: #20243f;
-  --popover-foreground: #f4efe6;
-  --primary: #ffd79a;
-  --primary-foreground: #2a1c10;
+  --night: #171a30;
+  --dusk: #222744;
+  --haze: #b4b9d6;
   --water: #7fd3ff;
+  --flood: #ff9470;
 }
 
-.game { display: grid; grid-template-rows: auto minmax(0, 1fr) }
+/* These match the colors in src/picture/saguaro.stet. */
+.cactus-0 { --petals: #ff6fae }
+.cactus-1 { --petals: #b39bff }
+.cactus-2 { --petals: #3fe0c0 }
+
+.game { display: grid; grid-template-rows: auto minmax(0, 1fr); min-height: 100dvh; background: var(--night) }
 .game > header { display: flex; flex-wrap: wrap; align-items: center; gap: 0.5rem 1.5rem; padding: 0.5rem 1rem }
 h1 { margin: 0; font-size: 1.6rem; font-style: italic }
 main { display: grid; grid-template-columns: minmax(0, 1fr) }
-aside { display: grid; align-content: start; gap: 1.1rem; padding: 1rem; background: var(--card) }
+aside { display: grid; align-content: start; gap: 1.1rem; padding: 1rem; background: var(--dusk) }
+aside h2 { margin: 0 0 0.4rem; font-size: 1.05rem }
 
 .stage {
   position: relative;
-  background: linear-gradient(#1c2f55, #3d5087 20%, #c98d84 38%, #3b3560 66%, var(--background));
+  background: linear-gradient(#1c2f55, #3d5087 20%, #c98d84 38%, #3b3560 66%, var(--night));
 }
 
 /* On a wide screen the whole game fits in the window, and the map takes the room that's left. */

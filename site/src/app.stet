@@ -1,4 +1,5 @@
 import ./views/controls { Controls }
+import ./views/gauges { Gauges }
 import ./views/map { Landscape }
 
 view Page() {
@@ -6,7 +7,7 @@ view Page() {
     <header><h1>"Send a Cloud"</h1></header>
     <main>
       <div class="stage"><div class="table"><Landscape/></div></div>
-      <aside><Controls/></aside>
+      <aside><Controls/><Gauges/></aside>
     </main>
   </div>
 }

@@ -42,5 +42,5 @@ const first_rain = Level {
   },
   wind: Wind { coast: xy(0.65, 0.0), inland: xy(0.65, 0.0) },
   start_row: 38.0,
-  cactuses: [Cactus { name: "Alma", cell: Cell { column: 101, row: 46 }, thirst: 40, limit: 160 }],
+  cactuses: [Cactus { name: "Alma", cell: Cell { column: 101, row: 46 }, thirst: 300, limit: 600 }],
 }

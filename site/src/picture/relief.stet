@@ -76,7 +76,7 @@ fn draw_cut_face(pen: Pen, terrain: Terrain) {
       camera.project(cell.center(), slab_bottom + thickness)
     })
 
-    paint.polygon(pen, top + floor, hex(color).css())
+    paint.polygon(pen, top + copy floor, hex(color).css())
   }
 
   shore = F64(edge.count(cell => terrain.is_sea(cell)))

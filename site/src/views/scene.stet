@@ -3,10 +3,16 @@ import browser
 import ../picture/camera
 import ../picture/paint { Pen }
 import ../picture/relief
+import ../picture/saguaro
 import ../picture/sky { Sighting }
 import ../picture/water
 import ../rules/game { Waypoint }
 import ../session
+
+const opening_seconds = 0.7
+
+// When each cactus that's in flower began to open, by its index.
+var flowering_since = Map<Int, F64>()
 
 pub fn draw_land(canvas: HTMLCanvasElement) {
   pen = paint.fresh_pen(canvas, 2.0) else return
@@ -17,8 +23,7 @@ pub fn animate(canvas: HTMLCanvasElement) {
   loop {
     now = await Window.next_frame()
     pen = paint.fresh_pen(canvas, sharpness()) else return
-    is_calm = Window.matches_media("(prefers-reduced-motion: reduce)")
-    draw_frame(pen, if is_calm { 0.0 } else { now / 1000.0 })
+    draw_frame(pen, now / 1000.0)
   }
 }
 
@@ -28,12 +33,24 @@ fn sharpness() -> F64 {
   if screen_pixels > camera.width * 1.3 { 2.0 } else { 1.0 }
 }
 
-fn draw_frame(pen: Pen, seconds: F64) {
+fn draw_frame(pen: Pen, now: F64) {
+  // The clock for decoration stands still for someone who has asked for less motion.
+  seconds = if Window.matches_media("(prefers-reduced-motion: reduce)") { 0.0 } else { now }
   (world, ground, land) = (session.game.world, session.game.ground, session.land)
   water.draw_damp(pen, land.value, ground)
   water.draw_runoff(pen, land.value, ground, session.between_ticks)
+  draw_cactuses(pen, now)
   sky.draw_wind(pen, world.wind, seconds)
   if sighting() is some(seen) { sky.draw_cloud(pen, world.terrain.value, seen, seconds) }
+}
+
+fn draw_cactuses(pen: Pen, now: F64) {
+  for index, cactus in session.game.world.cactuses {
+    drunk = session.game.ground.drunk[index]
+    if cactus.stage(drunk) != :flowering { @flowering_since[index] = now }
+    bloom = min((now - @flowering_since.get_or_insert(index, now)) / opening_seconds, 1.0)
+    saguaro.draw(pen, session.land.point(cactus.cell), cactus, drunk, saguaro.color(index), bloom)
+  }
 }
 
 // The cloud is drawn between its last two ticks, so that it glides on a screen of any speed.

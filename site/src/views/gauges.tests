@@ -1,0 +1,49 @@
+import test_tabs { BrowserTab, css, wait }
+import ../levels
+import ../picture/camera
+import ../player { open_game, play, weather_at }
+import ../rules/cloud { Shot }
+import ../rules/grid { xy }
+
+with test_tabs
+
+const straight = Shot { heading: 90, push: 50, height: 1200 }
+const downpour = Shot { heading: 58, push: 20, height: 1500 }
+
+// Looks for the yellow heart of the flower on top of Alma's trunk.
+fn has_flower(tab: BrowserTab) -> Bool {
+  world = levels.all[0].world()
+  cell = world.cactuses[0].cell
+  top = camera.ground_point(world.terrain.value, cell)
+    - xy(0.0, 64.0 * 1.2 * camera.scale(cell.center()))
+  wait(2s)
+  color = weather_at(tab, top)
+  (color.r, color.g, color.b) == (255, 197, 49)
+}
+
+fn gauge(tab: BrowserTab) -> List<Text> { tab.texts(css(".condition, .amount")) }
+
+test "a cactus waits, swells and then flowers" {
+  tab = open_game()
+  expect gauge(tab) == ["waiting", "0 of 300–600"]
+  play(tab, straight)
+  expect gauge(tab) == ["needs 74 more", "226 of 300–600"]
+  expect not has_flower(tab)
+
+  (track, window) = (tab.bounding_box(css(".track")), tab.bounding_box(css(".window")))
+  expect tab.bounding_box(css(".fill")).width.is_near(track.width * 226.0 / 750.0, 1.0)
+  expect (window.x - track.x).is_near(track.width * 0.4, 1.0)
+  expect window.width.is_near(track.width * 0.4, 1.0)
+
+  play(tab, straight)
+  expect gauge(tab)[0] == "flowering"
+  expect has_flower(tab)
+}
+
+test "a flooded cactus has no flowers" {
+  tab = open_game()
+  play(tab, straight)
+  play(tab, downpour)
+  expect gauge(tab)[0] == "flooded"
+  expect not has_flower(tab)
+}
