@@ -1,5 +1,6 @@
 import ./views/controls { Controls }
 import ./views/gauges { Gauges }
+import ./views/ledger { WaterLedger }
 import ./views/map { Landscape }
 
 view Page() {
@@ -7,7 +8,7 @@ view Page() {
     <header><h1>"Send a Cloud"</h1></header>
     <main>
       <div class="stage"><div class="table"><Landscape/></div></div>
-      <aside><Controls/><Gauges/></aside>
+      <aside><Controls/><Gauges/><WaterLedger/></aside>
     </main>
   </div>
 }
