@@ -21,6 +21,8 @@
 h1 { margin: 0; font-size: 1.6rem; font-style: italic }
 main { display: grid; grid-template-columns: minmax(0, 1fr) }
 aside { display: grid; align-content: start; gap: 1.1rem; padding: 1rem; background: var(--dusk) }
+aside header { display: flex; justify-content: space-between; align-items: baseline }
+aside small { color: var(--haze); font-size: 0.8rem }
 aside h2 { margin: 0 0 0.4rem; font-size: 1.05rem }
 
 .stage {

@@ -1,3 +1,4 @@
+import ./views/banner { Banner }
 import ./views/controls { Controls }
 import ./views/gauges { Gauges }
 import ./views/ledger { WaterLedger }
@@ -7,7 +8,7 @@ view Page() {
   <div class="game dark">
     <header><h1>"Send a Cloud"</h1></header>
     <main>
-      <div class="stage"><div class="table"><Landscape/></div></div>
+      <div class="stage"><Banner/><div class="table"><Landscape/></div></div>
       <aside><Controls/><Gauges/><WaterLedger/></aside>
     </main>
   </div>

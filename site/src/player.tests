@@ -29,3 +29,5 @@ pub fn weather_at(tab: BrowserTab, point: Vector) -> TestColor {
   scale = tab.bounding_box(css(".weather")).width / camera.width
   tab.color_at(css(".weather"), point.x * scale, point.y * scale)
 }
+
+pub fn message(tab: BrowserTab) -> Text { tab.texts(css(".message")).join("") }

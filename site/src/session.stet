@@ -7,7 +7,12 @@ import ./rules/game { Game, Waypoint }
 const milliseconds_per_tick = 50.0
 const opening_shot = Shot { heading: 90, push: 50, height: 1200 }
 
-pub var game = Game(levels.all[0].world())
+// A cloud that was sent, with the game to go back to if it's taken back.
+pub data Turn { before: Game, shot: Shot }
+
+pub live level = levels.all[0]
+pub var turns: List<Turn> = []
+pub var game = Game(@level.world())
 pub var land = Frozen.of(Survey(@game.world))
 pub var shot = opening_shot
 
@@ -26,6 +31,7 @@ pub fn aim(wanted: Shot) {
 
 pub fn send() {
   if not @is_aiming { return }
+  @turns.push(Turn { before: @game, shot: @shot })
   @game.send(@shot)
   @trail = []
   @between_ticks = 0.0
@@ -33,6 +39,16 @@ pub fn send() {
 
 pub fn skip_ahead() {
   while @game.is_moving() { tick() }
+}
+
+pub fn take_back() {
+  turn = @turns.pop() else return
+  @game = turn.before
+  @shot = turn.shot
+}
+
+pub fn start_over() {
+  while not @turns.is_empty() { take_back() }
 }
 
 task play {

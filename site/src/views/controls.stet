@@ -4,8 +4,13 @@ import ../session
 
 pub view Controls() {
   live shot = session.shot
+  live cloud_count = session.game.world.cloud_count
 
-  <section class="controls" aria-label="Your cloud">
+  <section class="controls">
+    <header>
+      <h2>"Clouds"</h2>
+      <small class="clouds-left">"{@cloud_count - session.game.sent} of {@cloud_count} left"</small>
+    </header>
     <fieldset disabled={not session.is_aiming}>
       <Setting name="Heading" reading="{@shot.heading}°">
         <input
@@ -45,6 +50,12 @@ pub view Controls() {
     <div class="others">
       <button class="small" disabled={not session.game.is_moving()} on.click={session.skip_ahead()}>
         "Skip ahead"
+      </button>
+      <button class="small" disabled={session.turns.is_empty()} on.click={session.take_back()}>
+        "Take back"
+      </button>
+      <button class="small" disabled={session.turns.is_empty()} on.click={session.start_over()}>
+        "Start over"
       </button>
     </div>
   </section>

@@ -1,5 +1,4 @@
-header { display: flex; justify-content: space-between; align-items: baseline }
-.sent, dt { color: var(--haze); font-size: 0.8rem }
+dt { color: var(--haze); font-size: 0.8rem }
 .shares { display: flex; height: 0.5rem; overflow: hidden; border-radius: 1rem; background: var(--night) }
 dl { display: grid; grid-template-columns: 1fr auto; gap: 0.1rem; margin: 0.5rem 0 0 }
 dt, dd { margin: 0 }

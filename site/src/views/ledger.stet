@@ -28,7 +28,7 @@ pub view WaterLedger() {
   <section class="ledger">
     <header>
       <h2>"Every drop"</h2>
-      <span class="sent">"{@sent.with_commas()} sent"</span>
+      <small class="sent">"{@sent.with_commas()} sent"</small>
     </header>
     <div class="shares">
       for place in Place.all {

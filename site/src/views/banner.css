@@ -1,0 +1,9 @@
+.banner { display: flex; flex-wrap: wrap; align-items: start; gap: 0.5rem 1rem; min-height: 6.2rem; padding: 0.8rem 1rem 0 }
+.words { flex: 1 1 16rem }
+h2 { margin: 0; font-size: 1.5rem }
+p { margin: 0.1rem 0 0; font-size: 1rem; text-shadow: 0 1px 6px #1c2f55 }
+.flooded p, .out_of_clouds p, .won p { color: #ffe0ae; font-weight: 700 }
+
+@media (min-width: 56rem) {
+  .banner { position: absolute; inset: 0 0 auto; z-index: 1; pointer-events: none }
+}
