@@ -10,3 +10,11 @@ test "the sea is on the left of the map, and the desert is on the right" {
   expect sea.b > 150 and sea.r < 100
   expect sand.r > 200 and sand.b < 170
 }
+
+test "the sand that drains to a cactus is pinker than the sand that doesn't" {
+  tab = open_tab("/")
+  map = tab.bounding_box(css(".land"))
+  upstream = tab.color_at(css(".land"), map.width * 0.7, map.height * 0.7)
+  downstream = tab.color_at(css(".land"), map.width * 0.86, map.height * 0.7)
+  expect Int(upstream.g) - Int(upstream.b) < 35 and Int(downstream.g) - Int(downstream.b) > 45
+}

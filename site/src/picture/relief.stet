@@ -6,6 +6,7 @@ import ../rules/terrain { Terrain }
 import ./camera
 import ./lighting
 import ./paint { Pen, hex }
+import ./saguaro
 import ./survey { Survey }
 
 // A channel is drawn once it drains this many cells.
@@ -35,19 +36,48 @@ fn draw_facets(pen: Pen, terrain: Terrain, land: Survey, row: Row) {
     (c, d) = (Cell { column, row: row + 1 }, Cell { column: column + 1, row: row + 1 })
     halves = if a.dice(3) < 0.5 { [[a, b, c], [d, b, c]] } else { [[b, a, d], [c, a, d]] }
     for corners in halves {
-      color = lighting.facet_color(terrain, corners).css()
-      paint.polygon(pen, corners.map(cell => land.point(cell)), color)
-
-      // The outline covers the hairline between one facet and the next.
-      paint.stroke(pen, color, 0.5)
+      draw_facet(pen, terrain, land, corners)
+      draw_divide(pen, land, corners)
     }
   }
+}
+
+// Ground that drains to a cactus is tinted with that cactus's color.
+fn draw_facet(pen: Pen, terrain: Terrain, land: Survey, corners: [Cell]) {
+  var color = lighting.facet_color(terrain, corners)
+  for corner in corners {
+    if land.owner(corner) is some(owner) { color = color.mix(saguaro.color(owner), 0.08) }
+  }
+
+  paint.polygon(pen, corners.map(cell => land.point(cell)), color.css())
+
+  // The outline covers the hairline between one facet and the next.
+  paint.stroke(pen, color.css(), 0.7)
+}
+
+// Draws the piece of a catchment's border that crosses a facet, if any does.
+fn draw_divide(pen: Pen, land: Survey, corners: [Cell]) {
+  owner = corners.filter_map(corner => land.owner(corner)).max() else return
+  var crossings = List<Vector>()
+  for i, corner in corners {
+    next = corners[(i + 1) % corners.size]
+    if land.owner(corner) != land.owner(next) {
+      crossings.push(land.point(corner).mix(land.point(next), 0.5))
+    }
+  }
+
+  paint.line(pen, crossings, saguaro.color(owner).mix(hex(0xffffff), 0.6).css(), 1.2)
 }
 
 fn draw_wash(pen: Pen, land: Survey, reach: Reach) {
   ends = [land.point(reach.from), land.point(reach.to)]
   width = min(F64(reach.area).sqrt() * 0.14, 2.8)
-  paint.line(pen, ends, "rgb(122 72 52 / 0.3)", width)
+  color = match land.owner(reach.from) {
+    some(owner) => (saguaro.color(owner) * 0.7).css(opacity: 0.6)
+    none => "rgb(122 72 52 / 0.3)"
+  }
+
+  paint.line(pen, ends, color, width)
 }
 
 // Pines grow on the damp side of the first ridge, and only scrub grows beyond it.
