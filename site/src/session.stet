@@ -7,6 +7,9 @@ import ./rules/game { Game, Waypoint }
 const milliseconds_per_tick = 50.0
 const opening_shot = Shot { heading: 90, push: 50, height: 1200 }
 
+// The forecast stops at about the third ridge, and the rest is left to the player's eye.
+const forecast_column = 70.0
+
 // A cloud that was sent, with the game to go back to if it's taken back.
 pub data Turn { before: Game, shot: Shot }
 
@@ -21,6 +24,10 @@ pub var trail: List<Waypoint> = []
 
 // How far the clock is from one tick to the next, from 0 up to 1.
 pub var between_ticks = 0.0
+
+// This has its own name so that the forecast isn't worked out again at every tick.
+pub live world = @game.world
+pub live forecast = @world.forecast(@shot, forecast_column)
 
 pub live phase = @game.phase()
 pub live is_aiming = @phase == :aiming

@@ -31,6 +31,15 @@ pub fn project(position: Vector, meters: Int) -> Vector {
   }
 }
 
+// Returns the position that's drawn at a point, given how high it is.
+pub fn unproject(point: Vector, meters: Int) -> Vector {
+  size = (point.y - horizon_y) / (front_y - horizon_y - F64(meters) * pixels_per_meter)
+  Vector {
+    x: last_column / 2.0 + (point.x - width / 2.0) / (pixels_per_cell * size),
+    y: last_row * (1.0 - (1.0 / size - 1.0) / extra_distance),
+  }
+}
+
 // Where a cell's ground is drawn. Each is nudged off the grid, so that slopes and washes look
 // natural.
 pub fn ground_point(terrain: Terrain, cell: Cell) -> Vector {

@@ -110,10 +110,13 @@ pub fn Game.tick(edit self) -> Waypoint? {
   waypoint
 }
 
-// Returns the first ticks of the flight that a shot would make.
-pub fn World.forecast(self, shot: Shot, ticks: Int) -> List<Waypoint> {
+// Returns the flight that a shot would make, as far east as a column.
+pub fn World.forecast(self, shot: Shot, last_column: F64) -> List<Waypoint> {
   var trial = Game(self), route = List<Waypoint>()
   trial.send(shot)
-  while route.size < ticks and trial.tick() is some(waypoint) { route.push(waypoint) }
+  while trial.tick() is some(waypoint) and waypoint.position.x <= last_column {
+    route.push(waypoint)
+  }
+
   route
 }

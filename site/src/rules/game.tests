@@ -64,7 +64,7 @@ test "a forecast is the start of the real flight, even over wet ground" (shot: S
   world = trough(900, 900)
   var game = played(world, [low])
   game.send(shot)
-  route = world.forecast(shot, 30)
+  route = world.forecast(shot, 70.0)
   expect not route.is_empty()
   for waypoint in route { expect game.tick() == waypoint }
 }

@@ -4,7 +4,7 @@ import ../session
 
 pub view Controls() {
   live shot = session.shot
-  live cloud_count = session.game.world.cloud_count
+  live cloud_count = session.world.cloud_count
 
   <section class="controls">
     <header>

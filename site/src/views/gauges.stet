@@ -6,7 +6,7 @@ pub view Gauges() {
   <section>
     <h2>"Cactuses"</h2>
     <ul>
-      for index, cactus in session.game.world.cactuses key cactus.name {
+      for index, cactus in session.world.cactuses key cactus.name {
         <Gauge cactus={cactus} index={index} drunk={session.game.ground.drunk[index]}/>
       }
     </ul>

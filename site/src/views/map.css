@@ -1,4 +1,5 @@
 .map { position: relative; aspect-ratio: 12 / 7; user-select: none }
+.aiming { cursor: crosshair; touch-action: none }
 canvas { position: absolute; inset: 0; width: 100%; height: 100% }
 
 .tag {

@@ -1,10 +1,30 @@
 import browser
+import ../picture/aiming
 import ../picture/camera
+import ../rules/grid { xy }
 import ../session
 import ./scene
 
+fn aim_at(event: PointerEvent) {
+  point = xy(event.x, event.y) * (camera.width / event.width)
+  session.aim(aiming.shot_toward(session.world.start, session.shot, point))
+}
+
 pub view Landscape() {
-  <div class="map">
+  var dragging_pointer: Int? = none
+
+  <div
+    class="map"
+    class.aiming={session.is_aiming}
+    on.pointerdown={
+      if event.button != 0 { return }
+      @dragging_pointer = event.id
+      aim_at(event)
+    }
+    on.pointermove={if @dragging_pointer == event.id { aim_at(event) }}
+    on.pointerup={@dragging_pointer = none}
+    on.pointercancel={@dragging_pointer = none}
+  >
     <canvas
       class="land"
       role="img"
@@ -12,7 +32,7 @@ pub view Landscape() {
       on.mount={scene.draw_land(element)}
     ></canvas>
     <canvas class="weather" aria-hidden="true" on.mount={await scene.animate(element)}></canvas>
-    for index, cactus in session.game.world.cactuses key cactus.name {
+    for index, cactus in session.world.cactuses key cactus.name {
       foot = session.land.point(cactus.cell)
       <span
         class="tag cactus-{index}"

@@ -1,5 +1,6 @@
 // Keeps the map's two canvases up to date. One has the land, and the other has all that moves.
 import browser
+import ../picture/aiming
 import ../picture/camera
 import ../picture/paint { Pen }
 import ../picture/relief
@@ -16,7 +17,7 @@ var flowering_since = Map<Int, F64>()
 
 pub fn draw_land(canvas: HTMLCanvasElement) {
   pen = paint.fresh_pen(canvas, 2.0) else return
-  relief.draw(pen, session.game.world.terrain.value, session.land.value)
+  relief.draw(pen, session.world.terrain.value, session.land.value)
 }
 
 pub fn animate(canvas: HTMLCanvasElement) {
@@ -36,16 +37,22 @@ fn sharpness() -> F64 {
 fn draw_frame(pen: Pen, now: F64) {
   // The clock for decoration stands still for someone who has asked for less motion.
   seconds = if Window.matches_media("(prefers-reduced-motion: reduce)") { 0.0 } else { now }
-  (world, ground, land) = (session.game.world, session.game.ground, session.land)
+  (world, ground, land) = (session.world, session.game.ground, session.land)
   water.draw_damp(pen, land.value, ground)
+  aiming.draw_trail(pen, world.terrain.value, session.trail)
   water.draw_runoff(pen, land.value, ground, session.between_ticks)
   draw_cactuses(pen, now)
   sky.draw_wind(pen, world.wind, seconds)
+  if session.is_aiming {
+    aiming.draw_forecast(pen, world.terrain.value, session.forecast)
+    aiming.draw_arrow(pen, world.start, session.shot)
+  }
+
   if sighting() is some(seen) { sky.draw_cloud(pen, world.terrain.value, seen, seconds) }
 }
 
 fn draw_cactuses(pen: Pen, now: F64) {
-  for index, cactus in session.game.world.cactuses {
+  for index, cactus in session.world.cactuses {
     drunk = session.game.ground.drunk[index]
     if cactus.stage(drunk) != :flowering { @flowering_since[index] = now }
     bloom = min((now - @flowering_since.get_or_insert(index, now)) / opening_seconds, 1.0)
@@ -55,7 +62,7 @@ fn draw_cactuses(pen: Pen, now: F64) {
 
 // The cloud is drawn between its last two ticks, so that it glides on a screen of any speed.
 fn sighting() -> Sighting? {
-  start = Waypoint { position: session.game.world.start, altitude: session.shot.height, rain: 0 }
+  start = Waypoint { position: session.world.start, altitude: session.shot.height, rain: 0 }
   if session.is_aiming {
     return Sighting { position: start.position, altitude: start.altitude }
   }

@@ -21,7 +21,7 @@ test "the cloud waits at the height that's set, and then flies where the rules t
 
   tab.click("Send the cloud")
   wait(1250ms)
-  later = levels.all[0].world().forecast(shot, 20)[19]
+  later = levels.all[0].world().forecast(shot, 70.0)[23]
   expect weather_at(tab, start).a < 200
   expect weather_at(tab, camera.project(later.position, later.altitude) + to_middle).a == 255
 }
@@ -36,7 +36,7 @@ test "a wash turns blue while water runs down it, and is left green" {
   tab = open_game()
   aim(tab, shot)
   tab.click("Send the cloud")
-  wait(4250ms)
+  wait(4030ms)
   expect weather_at(tab, point).b >= 240
   tab.click("Skip ahead")
   wait(500ms)

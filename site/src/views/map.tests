@@ -1,0 +1,53 @@
+import test_tabs { BrowserTab, css, wait }
+import ../levels
+import ../player { open_game, readings, weather_at }
+import ../rules/cloud { Shot }
+
+with test_tabs
+
+// Points at the place that's so many cells east and south of the waiting cloud, and level with it.
+fn point_beside_cloud(tab: BrowserTab, east: F64, south: F64) {
+  scale = tab.bounding_box(css(".map")).width / camera.width
+  point = camera.project(xy(5.0 + east, 38.0 + south), 1800) * scale
+  tab.point_at(css(".map"), point.x, point.y)
+}
+
+test "dragging on the map aims, and stops when the pointer is let go" {
+  tab = open_game()
+  point_beside_cloud(tab, 13.0, 0.0)
+  expect readings(tab) == ["90°", "50%", "1,200 m"]
+  tab.pointer_down()
+  expect readings(tab) == ["90°", "25%", "1,200 m"]
+  point_beside_cloud(tab, 20.0, -20.0)
+  tab.pointer_up()
+  point_beside_cloud(tab, 30.0, 10.0)
+  expect readings(tab) == ["45°", "73%", "1,200 m"] and tab.value("Heading") == "45"
+}
+
+test "a drag out to sea stops at the nearest heading that's allowed" {
+  tab = open_game()
+  point_beside_cloud(tab, -4.0, 40.0)
+  tab.pointer_down()
+  expect readings(tab) == ["150°", "100%", "1,200 m"]
+}
+
+test "a cloud can't be steered once it has gone" {
+  tab = open_game()
+  tab.click("Send the cloud")
+  point_beside_cloud(tab, 20.0, -20.0)
+  tab.pointer_down()
+  expect readings(tab) == ["90°", "50%", "1,200 m"]
+}
+
+test "the gold dots lie under the coming flight, and end at the third ridge" {
+  tab = open_game()
+  shot = Shot { heading: 110, push: 60, height: 2400 }
+  player.aim(tab, shot)
+  wait(500ms)
+  world = levels.all[0].world()
+  route = world.forecast(shot, 100.0)
+  for i in [10, 30, 50, 70] {
+    color = weather_at(tab, camera.surface_point(world.terrain.value, route[i].position))
+    expect ((color.r, color.g, color.b) == (255, 224, 138)) == (i < 70)
+  }
+}
