@@ -57,8 +57,10 @@ pub fn draw_arrow(pen: Pen, start: Vector, shot: Shot) {
 }
 
 pub fn draw_forecast(pen: Pen, terrain: Terrain, route: [Waypoint]) {
-  for i in 0..route.size by 2 {
-    paint.oval(pen, camera.surface_point(terrain, route[i].position), 3.0, gold)
+  points = route.map(waypoint => camera.surface_point(terrain, waypoint.position))
+  paint.line(pen, points, "rgb(255 224 138 / 0.7)", 1.5)
+  for i in 0..points.size by 2 {
+    paint.oval(pen, points[i], 3.0, gold)
     paint.stroke(pen, dark_edge, 1.0)
   }
 }

@@ -1,0 +1,13 @@
+.side-view { position: relative; height: clamp(6rem, 15dvh, 10rem); margin: 0 1rem 0.6rem; border-bottom: 2px solid #9b5a40 }
+svg { display: block; width: 100%; height: 100% }
+svg * { vector-effect: non-scaling-stroke }
+p, .mark { position: absolute; margin: 0; color: var(--haze); font-size: 0.75rem }
+b { margin-inline-end: 0.3rem; color: var(--foreground) }
+.mark { left: 0; font-size: 0.65rem }
+.kept { position: absolute; top: 1.2rem; bottom: 0; padding-left: 0.4rem; border-left: 1px dashed; color: #ffe08a; font-size: 0.75rem; line-height: 1.1 }
+.levels { stroke: #ffffff22; stroke-dasharray: 3 5 }
+.ground { fill: #9b5a40 }
+.rain { stroke: #3aaef8 }
+.flight { fill: none; stroke: white; stroke-width: 2.5; stroke-linecap: round; stroke-linejoin: round }
+.forecast .flight { stroke: #ffe08a }
+.remembered { opacity: 0.3 }

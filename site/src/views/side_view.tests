@@ -1,0 +1,48 @@
+import test_tabs { BrowserTab, css, wait }
+import ../levels
+import ../player { aim, open_game }
+import ../rules/cloud { Shot }
+import ../rules/grid { Vector, xy }
+
+with test_tabs
+
+// The corners of a shape, each as a column and a height in meters.
+fn corners(tab: BrowserTab, selector: Str) -> List<Vector> {
+  points = tab.attribute(css(selector), "points") else panic("the shape has no points")
+  points.words().list().map(pair => {
+    numbers = pair.split(',').list().map(part => part.to_float() else panic("not a number"))
+    xy(numbers[0], 3200.0 - numbers[1])
+  })
+}
+
+test "a high cloud glides dry over the ground that's under its track" {
+  tab = open_game()
+  aim(tab, Shot { heading: 90, push: 50, height: 2400 })
+  for tick, corner in corners(tab, ".current .flight") { expect corner.y == F64(2396 - 4 * tick) }
+  expect tab.count(css(".rain")) == 0 and tab.is_visible("Forecast ends with 1,000 aboard")
+
+  terrain = levels.all[0].world().terrain
+  ground = corners(tab, ".current .ground")
+  expect ground.size > 50
+  for corner in ground[1..ground.size - 1] {
+    expect corner.y == F64(terrain.height(xy(corner.x, 38.0).cell() else panic("off the map")))
+  }
+
+  tab.type("Height", "1000")
+  expect tab.count(css(".rain")) > 10
+
+  // The forecast's figure is what the real cloud holds after as many ticks.
+  (promised, ticks) = (tab.texts(css(".kept")), corners(tab, ".current .flight").size)
+  tab.click("Send the cloud")
+  wait(50ms * ticks + 30ms)
+  expect promised == ["Forecast ends with {tab.texts(css(".ledger dd"))[0]} aboard"]
+}
+
+test "the last flight is remembered beyond the forecast, even once it's taken back" {
+  tab = open_game()
+  expect tab.count(css(".remembered .flight")) == 0
+  player.play(tab, Shot { heading: 90, push: 50, height: 2400 })
+  tab.click("Take back")
+  faint = corners(tab, ".remembered .flight")
+  expect 69.0 < faint[0].x < 72.0 and faint[faint.size - 1].x > 118.0
+}
