@@ -1,0 +1,55 @@
+import ./land/drainage
+import ./rules/game { Game }
+import ./rules/ground { Ground }
+
+// Sends each cloud, and expects it and its runoff to be gone within half a minute of play.
+fn outcome(world: World, shots: [Shot]) -> Game {
+  var attempt = Game(world)
+  for shot in shots {
+    attempt.send(shot)
+    for _ in 0..600 { _ = attempt.tick() }
+    expect not attempt.is_moving()
+  }
+
+  attempt
+}
+
+test "each level is won by its solution, and not by the opening aim" {
+  level = all[each(0..all.size)]
+  world = level.world()
+  solved = outcome(world, level.solution)
+  expect solved.phase() == :won and solved.sent == level.par()
+  expect outcome(world, [Shot { heading: 90, push: 50, height: 1200 }]).phase() != :won
+}
+
+test "no level has a hollow in which water could stand for ever" {
+  terrain = all[each(0..all.size)].landform.build()
+  expect grid.all_cells().all(cell => terrain.is_outlet(cell) or terrain.downhill(cell) is not none)
+}
+
+test "every flight comes to an end, across the range of the controls" {
+  world = all[each(0..all.size)].world()
+  for heading in 30..151 by 20 {
+    for (push, height) in [(10, 400), (10, 2400), (55, 1400), (100, 400), (100, 2400)] {
+      _ = outcome(world, [Shot { heading, push, height }])
+    }
+  }
+}
+
+test "the catchments that are drawn agree with where water really runs" {
+  world = all[each(0..all.size)].world()
+  terrain = world.terrain.value
+  owners = drainage.catchments(drainage.reaches(terrain), world.cactuses)
+  for cell in grid.all_cells().filter(cell => cell.column % 9 == 4 and cell.row % 9 == 4) {
+    owner = owners[cell.index()]
+
+    // Rain is scattered over the neighbors too, so a cell on a border has no single answer.
+    if cell.neighbors().any(neighbor => owners[neighbor.index()] != owner) { continue }
+    var soaked = Ground(world.cactuses.size)
+    soaked.catch_rain(cell, 200, 0)
+    while not soaked.drops.is_empty() { soaked.flow(terrain, world.cactuses) }
+    for index, units in soaked.drunk { expect (units > 0) == (owner == index) }
+  }
+}
+
+expect [1, 2, 3, 4].map(clouds => crosswind.stars(clouds)) == [3, 3, 2, 1]
