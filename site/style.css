@@ -19,7 +19,8 @@
 .game { display: grid; grid-template-rows: auto minmax(0, 1fr); min-height: 100dvh; background: var(--night) }
 .game > header { display: flex; flex-wrap: wrap; align-items: center; gap: 0.5rem 1.5rem; padding: 0.5rem 1rem }
 h1 { margin: 0; font-size: 1.6rem; font-style: italic }
-main { display: grid; grid-template-columns: minmax(0, 1fr) }
+main { display: grid; grid-template: minmax(0, 1fr) / minmax(0, 1fr) }
+.level { margin: 0; padding: 0; gap: 0; display: grid; grid-template-columns: minmax(0, 1fr) }
 aside { display: grid; align-content: start; gap: 1.1rem; padding: 1rem; background: var(--dusk) }
 aside header { display: flex; justify-content: space-between; align-items: baseline }
 aside small { color: var(--haze); font-size: 0.8rem }
@@ -33,7 +34,7 @@ aside h2 { margin: 0 0 0.4rem; font-size: 1.05rem }
 /* On a wide screen the whole game fits in the window, and the map takes the room that's left. */
 @media (min-width: 56rem) {
   .game { height: 100dvh; min-height: 38rem }
-  main { grid-template: minmax(0, 1fr) auto / minmax(0, 1fr) 20rem }
+  .level { grid-template: minmax(0, 1fr) auto / minmax(0, 1fr) 20rem }
   aside { grid-area: 1 / 2 / 3; overflow-y: auto }
   .stage { container-type: size; display: grid; place-items: end center }
   .table { width: min(100cqw, 100cqh * 12 / 7) }

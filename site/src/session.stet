@@ -1,6 +1,7 @@
 // The state of play, and everything that the player can do to it.
 import ./levels
 import ./picture/survey { Survey }
+import ./progress
 import ./rules/cloud { Shot }
 import ./rules/game { Game, Waypoint }
 
@@ -13,7 +14,8 @@ const forecast_column = 70.0
 // A cloud that was sent, with the game to go back to if it's taken back.
 pub data Turn { before: Game, shot: Shot }
 
-pub live level = levels.all[0]
+pub var level_index: Int = progress.first_unfinished() else 0
+pub live level = levels.all[@level_index]
 pub var turns: List<Turn> = []
 pub var game = Game(@level.world())
 pub var land = Frozen.of(Survey(@game.world))
@@ -31,6 +33,23 @@ pub live forecast = @world.forecast(@shot, forecast_column)
 
 pub live phase = @game.phase()
 pub live is_aiming = @phase == :aiming
+
+// After the last level comes any that was skipped.
+pub live next_level: Int? = if @level_index + 1 < levels.all.size {
+  @level_index + 1
+} else {
+  progress.first_unfinished()
+}
+
+pub fn open_level(index: Int) {
+  if index == @level_index { return }
+  @level_index = index
+  @game = Game(@level.world())
+  @land = Frozen.of(Survey(@game.world))
+  @turns = []
+  @trail = []
+  @shot = opening_shot
+}
 
 pub fn aim(wanted: Shot) {
   if @is_aiming { @shot = wanted }
@@ -77,4 +96,5 @@ task play {
 
 fn tick() {
   if @game.tick() is some(waypoint) { @trail.push(waypoint) }
+  if @game.phase() == :won { progress.record_win(@level, @game.sent) }
 }

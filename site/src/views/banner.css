@@ -3,6 +3,14 @@
 h2 { margin: 0; font-size: 1.5rem }
 p { margin: 0.1rem 0 0; font-size: 1rem; text-shadow: 0 1px 6px #1c2f55 }
 .flooded p, .out_of_clouds p, .won p { color: #ffe0ae; font-weight: 700 }
+.reward { display: flex; align-items: center; gap: 1rem; font-size: 2.6rem; line-height: 1; pointer-events: auto }
+.reward button { height: 2.75rem; font-size: 1rem; font-weight: 700 }
+
+@media (prefers-reduced-motion: no-preference) {
+  .reward { animation: arrive 0.6s cubic-bezier(0.2, 1.4, 0.5, 1) }
+}
+
+@keyframes arrive { from { opacity: 0; translate: 0 1.5rem } }
 
 @media (min-width: 56rem) {
   .banner { position: absolute; inset: 0 0 auto; z-index: 1; pointer-events: none }

@@ -1,0 +1,80 @@
+import test_tabs { BrowserTab, css, wait }
+import ./player { message, open_game, open_level, play, readings }
+import ./rules/cloud { Shot }
+
+with test_tabs
+
+const straight = Shot { heading: 90, push: 50, height: 1200 }
+
+fn first_level_stars(tab: BrowserTab) -> Text {
+  tab.texts(css("[role=tab]:first-child .earned")).join("")
+}
+
+test "the whole game can be played through" {
+  set_time_limit(120s)
+  tab = open_game()
+  for index, level in levels.all {
+    if index > 0 { tab.click("Next landscape") }
+    expect tab.texts(css(".banner h2")) == [level.title] and message(tab) == level.advice
+    for shot in level.solution { play(tab, shot) }
+    expect tab.texts(css(".banner .earned")) == ["★★★"]
+  }
+
+  expect not tab.is_visible("Next landscape") and tab.is_visible("Every saguaro has flowered!")
+  expect tab.texts(css("[role=tab] .earned")).join("") == "★".repeat(18)
+}
+
+test "only the best result is kept, and a reload goes on from the first unfinished level" {
+  set_time_limit(120s)
+  tab = open_game()
+  for _ in 0..2 { play(tab, straight) }
+  expect message(tab) == "The desert is in flower, with 2 clouds."
+  expect first_level_stars(tab) == "★★"
+
+  tab.click("Start over")
+  play(tab, levels.all[0].solution[0])
+  tab.click("Start over")
+  for _ in 0..2 { play(tab, straight) }
+  expect tab.texts(css(".banner .earned")) == ["★★"]
+
+  tab.reload()
+  expect first_level_stars(tab) == "★★★" and tab.texts(css(".banner h2")) == ["Three Passes"]
+}
+
+test "leaving in the middle of a winning flight earns nothing, and starts the other level afresh" {
+  tab = open_game()
+  player.aim(tab, levels.all[0].solution[0])
+  tab.click("Send the cloud")
+  wait(2s)
+  open_level(tab, 1)
+  expect tab.is_visible("1,000 sent")
+
+  open_level(tab, 4)
+  wait(2s)
+  expect tab.is_visible("0 sent") and tab.is_visible("4 of 4 left") and tab.is_disabled("Take back")
+  expect readings(tab) == ["90°", "50%", "1,200 m"] and tab.count(css(".remembered .flight")) == 0
+  expect tab.texts(css(".tag")) == ["Dalia", "Elio"] and first_level_stars(tab) == ""
+}
+
+test "winning the last level first leads back to the ones that were skipped" {
+  tab = open_game()
+  open_level(tab, 6)
+  for shot in levels.all[5].solution { play(tab, shot) }
+  tab.click("Next landscape")
+  expect tab.texts(css(".banner h2")) == ["First Rain"]
+}
+
+test "a save that can't be read doesn't stop the game" {
+  tab = open_game()
+  tab.store(:local, "fewest-clouds", "not a record")
+  tab.reload()
+  play(tab, levels.all[0].solution[0])
+  expect first_level_stars(tab) == "★★★"
+}
+
+test "a flood earns no stars, though the cactus flowered on the way" {
+  tab = open_game()
+  play(tab, straight)
+  play(tab, Shot { heading: 58, push: 20, height: 1500 })
+  expect tab.is_visible("flooded") and first_level_stars(tab) == ""
+}
