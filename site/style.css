@@ -19,6 +19,7 @@
 .game { display: grid; grid-template-rows: auto minmax(0, 1fr); min-height: 100dvh; background: var(--night) }
 .game > header { display: flex; flex-wrap: wrap; align-items: center; gap: 0.5rem 1.5rem; padding: 0.5rem 1rem }
 h1 { margin: 0; font-size: 1.6rem; font-style: italic }
+.aids { display: flex; margin-inline-start: auto }
 main { display: grid; grid-template: minmax(0, 1fr) / minmax(0, 1fr) }
 .level { margin: 0; padding: 0; gap: 0; display: grid; grid-template-columns: minmax(0, 1fr) }
 aside { display: grid; align-content: start; gap: 1.1rem; padding: 1rem; background: var(--dusk) }

@@ -1,18 +1,43 @@
+import widgets/shortcuts
 import widgets/tabs
+import ./commands { Action }
 import ./session
 import ./views/banner { Banner }
 import ./views/controls { Controls }
 import ./views/gauges { Gauges }
+import ./views/help { Help, Solution }
 import ./views/ledger { WaterLedger }
 import ./views/level_picker { LevelPicker }
 import ./views/map { Landscape }
 import ./views/side_view { SideView }
 
+type Overlay = help | solution
+
+var overlay: Overlay? = none
+var keys = shortcuts.Listener()
+
+fn run(chosen: Action) {
+  match chosen {
+    :send => session.send()
+    :skip_ahead => session.skip_ahead()
+    :take_back => session.take_back()
+    :start_over => session.start_over()
+    :help => @overlay = :help
+  }
+}
+
 view Page() {
-  <div class="game dark">
+  <div
+    class="game dark"
+    on.keydown={if @keys.press(event, commands.all) is some(chosen) { run(chosen) }}
+  >
     <header>
       <h1>"Send a Cloud"</h1>
       <LevelPicker/>
+      <div class="aids">
+        <button class="ghost small" on.click={@overlay = :solution}>"Solution"</button>
+        <button class="ghost small" on.click={@overlay = :help}>"How to play"</button>
+      </div>
     </header>
     <main>
       <tabs.Panel id="levels" class="level">
@@ -24,5 +49,7 @@ view Page() {
         <aside><Controls/><Gauges/><WaterLedger/></aside>
       </tabs.Panel>
     </main>
+    if @overlay == :help { <Help on.close={@overlay = none}/> }
+    if @overlay == :solution { <Solution on.close={@overlay = none}/> }
   </div>
 }

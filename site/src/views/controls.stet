@@ -9,6 +9,7 @@ pub view Controls() {
   <section class="controls">
     <header>
       <h2>"Clouds"</h2>
+      <small>"Win with {session.level.par()} for three stars"</small>
       <small class="clouds-left">"{@cloud_count - session.game.sent} of {@cloud_count} left"</small>
     </header>
     <fieldset disabled={not session.is_aiming}>

@@ -1,0 +1,3 @@
+h2 { outline: none }
+ol { display: grid; gap: 0.6rem }
+b { color: var(--water) }

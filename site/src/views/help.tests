@@ -1,0 +1,44 @@
+import test_tabs { css }
+import ../player { message, open_game, open_level }
+
+with test_tabs
+
+test "the solution wins, even after a wasted cloud" {
+  tab = open_game()
+  open_level(tab, 4)
+  expect tab.is_visible("Win with 2 for three stars")
+  tab.click("Send the cloud")
+  for button in ["Start over with this aim", "Aim cloud 2"] {
+    tab.click("Solution")
+    expect tab.texts(css(".recipe"))[1] == "Heading 138°, push 90%, height 1,200 m"
+    tab.click(button)
+    tab.click("Send the cloud")
+    tab.click("Skip ahead")
+  }
+
+  expect message(tab) == "The desert is in flower, with 2 clouds."
+}
+
+test "the keys do what the help says, even once the focused button is disabled" {
+  tab = open_game()
+  tab.click("Send the cloud")
+  tab.press("s")
+  tab.press("f")
+  expect message(tab) == "Alma drank 226 from that cloud."
+  tab.press("s")
+  expect tab.is_visible("2,000 sent")
+  tab.press("z")
+  expect tab.is_visible("1,000 sent") and message(tab) == "Alma drank 226 from that cloud."
+  tab.press("s")
+  tab.press("r")
+  expect tab.is_visible("0 sent")
+}
+
+test "no cloud is sent from behind the help" {
+  tab = open_game()
+  tab.press("?")
+  expect tab.is_visible("Make the desert flower")
+  tab.press("s")
+  tab.press("escape")
+  expect not tab.is_visible("Make the desert flower") and tab.is_visible("0 sent")
+}
