@@ -1,4 +1,5 @@
 import test_tabs { css, open_tab }
+import ./player
 
 with test_tabs
 
@@ -17,4 +18,10 @@ test "the sand that drains to a cactus is pinker than the sand that doesn't" {
   upstream = tab.color_at(css(".land"), map.width * 0.7, map.height * 0.7)
   downstream = tab.color_at(css(".land"), map.width * 0.86, map.height * 0.7)
   expect Int(upstream.g) - Int(upstream.b) < 35 and Int(downstream.g) - Int(downstream.b) > 45
+}
+
+test "the vanes show how the wind turns" {
+  tab = player.open_game()
+  player.open_level(tab, 6)
+  expect tab.texts(css(".vane")) == ["Wind at sea 58°", "Inland 127°"]
 }

@@ -6,6 +6,7 @@ import ../rules/grid { Vector, xy }
 import ../rules/terrain { Terrain }
 import ./camera
 import ./paint { Pen }
+import ./survey { Survey }
 
 const gold = "#ffe08a"
 const dark_edge = "rgb(40 30 50 / 0.55)"
@@ -30,7 +31,7 @@ pub fn arrow_tip(start: Vector, shot: Shot) -> Vector {
 pub fn shot_toward(start: Vector, shot: Shot, point: Vector) -> Shot {
   offset = camera.unproject(point, shot.height + tail_meters) - start
   Shot {
-    heading: (90.0 + offset.y.atan2(offset.x).to_degrees()).round().to_int_clamped(30, 150),
+    heading: offset.bearing().clamp(30, 150),
     push: ((offset.length() - tail_cells) / cells_per_push).round().to_int_clamped(10, 100),
     height: shot.height,
   }
@@ -56,19 +57,21 @@ pub fn draw_arrow(pen: Pen, start: Vector, shot: Shot) {
   paint.stroke(pen, dark_edge, 1.0)
 }
 
-pub fn draw_forecast(pen: Pen, terrain: Terrain, route: [Waypoint]) {
-  points = route.map(waypoint => camera.surface_point(terrain, waypoint.position))
-  paint.line(pen, points, "rgb(255 224 138 / 0.7)", 1.5)
-  for i in 0..points.size by 2 {
-    paint.oval(pen, points[i], 3.0, gold)
-    paint.stroke(pen, dark_edge, 1.0)
-  }
+pub fn draw_forecast(pen: Pen, terrain: Terrain, land: Survey, route: [Waypoint]) {
+  for waypoint in route { draw_dot(pen, terrain, land, waypoint, 2.7, gold) }
 }
 
 // The dots are blue where the cloud rained.
-pub fn draw_trail(pen: Pen, terrain: Terrain, route: [Waypoint]) {
+pub fn draw_trail(pen: Pen, terrain: Terrain, land: Survey, route: [Waypoint]) {
   for i in 0..route.size by 2 {
-    point = camera.surface_point(terrain, route[i].position)
-    paint.oval(pen, point, 1.8, if route[i].rain > 0 { "#2f9fee" } else { "white" })
+    draw_dot(pen, terrain, land, route[i], 2.2, if route[i].rain > 0 { "#55bcff" } else { "white" })
   }
+}
+
+// A dot that's behind a mountain is faint, or a track through a pass would seem to climb the peak.
+fn draw_dot(pen: Pen, terrain: Terrain, land: Survey, waypoint: Waypoint, radius: F64, color: Str) {
+  if land.is_hidden(waypoint.below()) { pen.global_alpha = 0.3 }
+  paint.oval(pen, camera.surface_point(terrain, waypoint.position), radius, color)
+  paint.stroke(pen, dark_edge, 0.8)
+  pen.global_alpha = 1
 }

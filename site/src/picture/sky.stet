@@ -78,7 +78,7 @@ pub fn draw_wind(pen: Pen, wind: Wind, seconds: F64) {
     start = wisp.center() + xy(wisp.dice(2), wisp.dice(3)) * 9.0
     tail = start + wind.at(start) * (age * 14.0)
     ends = [tail, tail + wind.at(tail) * 6.0].map(end => camera.project(end, 1100))
-    color = hex(0xffffff).css(opacity: 0.42 * (age * pi).sin())
+    color = hex(0xffffff).css(opacity: 0.6 * (age * pi).sin())
     paint.line(pen, ends, color, 1.1)
     paint.oval(pen, ends[1], 1.7, color)
   }

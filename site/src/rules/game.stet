@@ -1,7 +1,7 @@
 // One attempt at a landscape: the clouds that were sent, and where all their water is.
 import ./cactus { Cactus, Stage }
 import ./cloud { Cloud, Shot, Wind, full_load }
-import ./grid { Vector }
+import ./grid { Cell, Vector }
 import ./ground { Ground }
 import ./terrain { Terrain }
 
@@ -16,6 +16,10 @@ pub data World {
 
 // Where a cloud was at one tick, and how much it rained there.
 pub data Waypoint { position: Vector, altitude: Int, rain: Int }
+
+pub fn Waypoint.below(self) -> Cell {
+  @position.cell() else panic("a waypoint is always over the map")
+}
 
 pub data Ledger { in_cloud: Int, on_ground: Int, in_sand: Int, in_cactuses: Int, off_map: Int }
 

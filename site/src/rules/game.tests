@@ -1,5 +1,3 @@
-import ./grid { Cell }
-
 const low = Shot { heading: 90, push: 50, height: 1000 }
 const high = Shot { heading: 90, push: 100, height: 2400 }
 
@@ -19,7 +17,7 @@ fn trough(thirst: Int, limit: Int) -> World {
   }
 }
 
-pub fn played(world: World, shots: [Shot]) -> Game {
+fn played(world: World, shots: [Shot]) -> Game {
   var game = Game(world)
   for shot in shots {
     game.send(shot)

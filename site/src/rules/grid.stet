@@ -64,6 +64,10 @@ pub fn Cell.neighbors(self) -> List<Cell> {
 
 pub fn Vector.length(self) -> F64 { (@x * @x + @y * @y).sqrt() }
 
+// The direction in whole degrees, where north is 0 and east is 90. Those west of north are
+// negative.
+pub fn Vector.bearing(self) -> Int { (90.0 + @y.atan2(@x).to_degrees()).round().to_int_clamped() }
+
 pub fn Vector.mix(self, other: Vector, share: F64) -> Vector { self + (other - self) * share }
 
 // Returns the cell that this position is in, or none if it's off the map.

@@ -3,6 +3,9 @@
 h2 { margin: 0; font-size: 1.5rem }
 p { margin: 0.1rem 0 0; font-size: 1rem; text-shadow: 0 1px 6px #1c2f55 }
 .flooded p, .out_of_clouds p, .won p { color: #ffe0ae; font-weight: 700 }
+.vanes, .vane { display: flex; align-items: center; gap: 0.9rem; font-size: 0.8rem }
+.vane { gap: 0.4rem }
+.needle { display: grid; place-items: center; width: 1.7rem; height: 1.7rem; border-radius: 50%; background: #171a3080 }
 .reward { display: flex; align-items: center; gap: 1rem; font-size: 2.6rem; line-height: 1; pointer-events: auto }
 .reward button { height: 2.75rem; font-size: 1rem; font-weight: 700 }
 

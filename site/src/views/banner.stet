@@ -1,5 +1,7 @@
 // The words in the sky above the map.
+import icons { Icon }
 import ../commentary
+import ../rules/grid { Vector }
 import ../session
 import ./level_picker { Stars }
 
@@ -14,7 +16,7 @@ pub view Banner() {
       <h2>{session.level.title}</h2>
       <p class="message" role="status">{@message}</p>
     </div>
-    if session.phase == :won { <Reward/> }
+    if session.phase == :won { <Reward/> } else { <WindVanes/> }
   </div>
 }
 
@@ -29,4 +31,18 @@ view Reward() {
       <p>"Every saguaro has flowered!"</p>
     }
   </div>
+}
+
+view WindVanes() {
+  <div class="vanes">
+    <Vane label="Wind at sea" wind={session.world.wind.coast}/>
+    <Vane label="Inland" wind={session.world.wind.inland}/>
+  </div>
+}
+
+view Vane(label: Str, wind: Vector) {
+  <span class="vane">
+    "{label} {wind.bearing()}°"
+    <span class="needle" style.rotate="{wind.bearing()}deg"><Icon name={icons.arrow_up}/></span>
+  </span>
 }

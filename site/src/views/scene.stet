@@ -39,12 +39,12 @@ fn draw_frame(pen: Pen, now: F64) {
   seconds = if Window.matches_media("(prefers-reduced-motion: reduce)") { 0.0 } else { now }
   (world, ground, land) = (session.world, session.game.ground, session.land)
   water.draw_damp(pen, land.value, ground)
-  aiming.draw_trail(pen, world.terrain.value, session.trail)
+  aiming.draw_trail(pen, world.terrain.value, land.value, session.trail)
   water.draw_runoff(pen, land.value, ground, session.between_ticks)
   draw_cactuses(pen, now)
   sky.draw_wind(pen, world.wind, seconds)
   if session.is_aiming {
-    aiming.draw_forecast(pen, world.terrain.value, session.forecast)
+    aiming.draw_forecast(pen, world.terrain.value, land.value, session.forecast)
     aiming.draw_arrow(pen, world.start, session.shot)
   }
 

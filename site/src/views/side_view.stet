@@ -62,7 +62,4 @@ view Flight(route: List<Waypoint>) {
   <polyline class="flight" points="{@flight}"/>
 }
 
-fn ground_below(waypoint: Waypoint) -> Int {
-  cell = waypoint.position.cell() else panic("a waypoint is always over the map")
-  session.world.terrain.height(cell)
-}
+fn ground_below(waypoint: Waypoint) -> Int { session.world.terrain.height(waypoint.below()) }
