@@ -13,7 +13,7 @@
 
 /* These match the colors in src/picture/saguaro.stet. */
 .cactus-0 { --petals: #ff6fae }
-.cactus-1 { --petals: #b39bff }
+.cactus-1 { --petals: #a88cff }
 .cactus-2 { --petals: #3fe0c0 }
 
 .game { display: grid; grid-template-rows: auto minmax(0, 1fr); min-height: 100dvh; background: var(--night) }
@@ -26,10 +26,11 @@ aside { display: grid; align-content: start; gap: 1.1rem; padding: 1rem; backgro
 aside header { display: flex; justify-content: space-between; align-items: baseline }
 aside small { color: var(--haze); font-size: 0.8rem }
 aside h2 { margin: 0 0 0.4rem; font-size: 1.05rem }
+dialog { background: var(--dusk) }
 
 .stage {
   position: relative;
-  background: linear-gradient(#1c2f55, #3d5087 20%, #c98d84 38%, #3b3560 66%, var(--night));
+  background: linear-gradient(#1c2f55, #3d5087 max(20%, 7rem), #c98d84 max(38%, 11rem), #3b3560 70%, var(--night));
 }
 
 /* On a wide screen the whole game fits in the window, and the map takes the room that's left. */

@@ -1,4 +1,4 @@
-import test_tabs { css, open_tab }
+import test_tabs { css, open_blank_tab, open_tab }
 import ./player
 
 with test_tabs
@@ -24,4 +24,18 @@ test "the vanes show how the wind turns" {
   tab = player.open_game()
   player.open_level(tab, 6)
   expect tab.texts(css(".vane")) == ["Wind at sea 58°", "Inland 127°"]
+}
+
+test "a phone shows the map and the button together, and a finger can aim" {
+  tab = open_blank_tab()
+  tab.add_touch_screen()
+  tab.resize(375, 780)
+  tab.visit("/")
+  button = tab.bounding_box("Send the cloud")
+  expect button.y + button.height <= 780.0 and not tab.overflows_horizontally(css("html"))
+
+  tab.finger_down(css(".map"), 100.0, 100.0)
+  tab.finger_move(css(".map"), 60.0, 205.0)
+  tab.finger_up()
+  expect player.readings(tab) == ["150°", "100%", "1,200 m"]
 }

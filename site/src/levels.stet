@@ -175,7 +175,7 @@ const monsoon = Level {
   cactuses: [
     Cactus { name: "Hugo", cell: Cell { column: 108, row: 14 }, thirst: 200, limit: 320 },
     Cactus { name: "Inés", cell: Cell { column: 96, row: 36 }, thirst: 250, limit: 380 },
-    Cactus { name: "Juana", cell: Cell { column: 82, row: 44 }, thirst: 400, limit: 500 },
+    Cactus { name: "Juana", cell: Cell { column: 82, row: 44 }, thirst: 440, limit: 560 },
   ],
   solution: [
     Shot { heading: 48, push: 80, height: 1400 },

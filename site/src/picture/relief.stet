@@ -46,7 +46,7 @@ fn draw_facets(pen: Pen, terrain: Terrain, land: Survey, row: Row) {
 fn draw_facet(pen: Pen, terrain: Terrain, land: Survey, corners: [Cell]) {
   var color = lighting.facet_color(terrain, corners)
   for corner in corners {
-    if land.owner(corner) is some(owner) { color = color.mix(saguaro.color(owner), 0.08) }
+    if land.owner(corner) is some(owner) { color = color.mix(saguaro.color(owner), 0.095) }
   }
 
   paint.polygon(pen, corners.map(cell => land.point(cell)), color.css())
@@ -66,7 +66,7 @@ fn draw_divide(pen: Pen, land: Survey, corners: [Cell]) {
     }
   }
 
-  paint.line(pen, crossings, saguaro.color(owner).mix(hex(0xffffff), 0.6).css(), 1.2)
+  paint.line(pen, crossings, saguaro.color(owner).mix(hex(0xffffff), 0.5).css(), 1.6)
 }
 
 fn draw_wash(pen: Pen, land: Survey, reach: Reach) {

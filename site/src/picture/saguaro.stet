@@ -7,7 +7,7 @@ import ./camera
 import ./paint { Color, Pen, hex }
 
 // Each cactus of a level has its own color, for its flowers, its catchment and its gauge.
-const colors = [0xff6fae, 0xb39bff, 0x3fe0c0]
+const colors = [0xff6fae, 0xa88cff, 0x3fe0c0]
 
 pub fn color(index: Int) -> Color { hex(colors[index % colors.size]) }
 

@@ -25,7 +25,7 @@ test "the keys do what the help says, even once the focused button is disabled" 
   tab.press("s")
   tab.press("f")
   expect message(tab) == "Alma drank 226 from that cloud."
-  tab.press("s")
+  tab.press_in("Height", "s")
   expect tab.is_visible("2,000 sent")
   tab.press("z")
   expect tab.is_visible("1,000 sent") and message(tab) == "Alma drank 226 from that cloud."

@@ -3,8 +3,8 @@ svg { display: block; width: 100%; height: 100% }
 svg * { vector-effect: non-scaling-stroke }
 p, .mark { position: absolute; margin: 0; color: var(--haze); font-size: 0.75rem }
 b { margin-inline-end: 0.3rem; color: var(--foreground) }
-.mark { left: 0; font-size: 0.65rem }
-.kept { position: absolute; top: 1.2rem; bottom: 0; padding-left: 0.4rem; border-left: 1px dashed; color: #ffe08a; font-size: 0.75rem; line-height: 1.1 }
+.mark { right: 0; font-size: 0.65rem }
+.kept { position: absolute; top: 1.2rem; right: 2.8rem; bottom: 0; padding-left: 0.4rem; border-left: 1px dashed; color: #ffe08a; font-size: 0.75rem; line-height: 1.1 }
 .levels { stroke: #ffffff22; stroke-dasharray: 3 5 }
 .ground { fill: #9b5a40 }
 .rain { stroke: #3aaef8 }
