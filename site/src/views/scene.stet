@@ -2,6 +2,7 @@
 import browser
 import ../picture/aiming
 import ../picture/camera
+import ../picture/meadow
 import ../picture/paint { Pen }
 import ../picture/relief
 import ../picture/saguaro
@@ -14,6 +15,7 @@ const opening_seconds = 0.7
 
 // When each cactus that's in flower began to open, by its index.
 var flowering_since = Map<Int, F64>()
+var won_since = 0.0
 
 pub fn draw_land(canvas: HTMLCanvasElement) {
   pen = paint.fresh_pen(canvas, 2.0) else return
@@ -41,6 +43,7 @@ fn draw_frame(pen: Pen, now: F64) {
   water.draw_damp(pen, land.value, ground)
   aiming.draw_trail(pen, world.terrain.value, land.value, session.trail)
   water.draw_runoff(pen, land.value, ground, session.between_ticks)
+  draw_meadows(pen, now)
   draw_cactuses(pen, now)
   sky.draw_wind(pen, world.wind, seconds)
   if session.is_aiming {
@@ -49,6 +52,18 @@ fn draw_frame(pen: Pen, now: F64) {
   }
 
   if sighting() is some(seen) { sky.draw_cloud(pen, world.terrain.value, seen, seconds) }
+}
+
+fn draw_meadows(pen: Pen, now: F64) {
+  if session.phase != :won {
+    @won_since = now
+    return
+  }
+
+  (terrain, land) = (session.world.terrain, session.land)
+  for index, cactus in session.world.cactuses {
+    meadow.draw(pen, terrain.value, land.value, cactus.cell, saguaro.color(index), now - @won_since)
+  }
 }
 
 fn draw_cactuses(pen: Pen, now: F64) {

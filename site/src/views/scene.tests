@@ -3,7 +3,7 @@ import ../levels
 import ../player { aim, open_game, weather_at }
 import ../rules/cloud { Shot }
 import ../rules/game { Game }
-import ../rules/grid { xy }
+import ../rules/grid { Cell, xy }
 
 with test_tabs
 
@@ -41,4 +41,19 @@ test "a wash turns blue while water runs down it, and is left green" {
   tab.click("Skip ahead")
   wait(500ms)
   expect weather_at(tab, point).g > weather_at(tab, point).b
+}
+
+test "wildflowers cover the sand after a win, and go if it's taken back" {
+  terrain = levels.all[0].landform.build()
+  spots = List.filled_by(
+    9,
+    i => camera.ground_point(terrain, Cell { column: 97 + i, row: 50 }) - xy(0.0, 6.0),
+  )
+  tab = open_game()
+  player.play(tab, levels.all[0].solution[0])
+  wait(3s)
+  expect spots.any(spot => weather_at(tab, spot).a == 255)
+  tab.click("Take back")
+  wait(500ms)
+  expect not spots.any(spot => weather_at(tab, spot).a == 255)
 }
