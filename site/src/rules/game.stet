@@ -2,7 +2,7 @@
 import ./cactus { Cactus, Stage }
 import ./cloud { Cloud, Shot, Wind, full_load }
 import ./grid { Cell, Vector }
-import ./ground { Ground }
+import ./ground { Ground, has_fallen, is_downhill }
 import ./terrain { Terrain }
 
 // Everything that stays the same during a game.
@@ -61,6 +61,10 @@ pub fn Game.ledger(self) -> Ledger {
 }
 
 pub fn Game.stages(self) -> List<Stage> {
+  claim every i, cactus in @world.cactuses {
+    (result[i] == :flowering) == (cactus.thirst <= @ground.drunk[i] <= cactus.limit)
+  }
+
   List.filled_by(@world.cactuses.size, i => @world.cactuses[i].stage(@ground.drunk[i]))
 }
 
@@ -96,7 +100,13 @@ pub fn Game.is_moving(self) -> Bool { @phase() is :drifting | :draining }
 // Moves the runoff and the cloud on by one tick. Returns where the cloud got to, if it's over the
 // map.
 pub fn Game.tick(edit self) -> Waypoint? {
-  claim @sent == old @sent
+  claim @sent == old @sent and identical(@world, old @world)
+
+  // All the water on the ground has either just run downhill, or just fallen from under the cloud.
+  claim every drop in @ground.drops {
+    is_downhill(@world.terrain.value, drop)
+      or (result?.position.cell() is some(below) and has_fallen(drop, below))
+  }
 
   @ground.flow(@world.terrain.value, @world.cactuses)
   var drifting = try @cloud.take()

@@ -30,6 +30,7 @@ pub spec fn Ground.total(self) -> Int { @drops.size + @damp.size + @drunk.sum() 
 pub fn Ground.catch_rain(edit self, center: Cell, units: Size, seed: Size) {
   claim identical(self, Ground { ..old self, drops: @drops })
   claim @drops.size == old @drops.size + units and @drops[..old @drops.size] == old @drops
+  claim every drop in @drops[old @drops.size..] { has_fallen(drop, center) }
 
   patch = center.neighbors() + [center]
   for unit in 0..units {
@@ -82,4 +83,9 @@ pub spec fn is_downhill(terrain: Terrain, drop: Drop) -> Bool {
   } else {
     drop.from.touches(drop.at) and terrain.height(drop.at) < terrain.height(drop.from)
   }
+}
+
+// A drop has landed on a cell or one of its neighbors, and hasn't moved yet.
+pub spec fn has_fallen(drop: Drop, center: Cell) -> Bool {
+  drop.from == drop.at and (drop.at == center or center.touches(drop.at))
 }
