@@ -1,16 +1,23 @@
 // The player's best results, which the browser keeps between visits.
+import json { Json }
 import storage
 import ./levels { Level }
 
 // The fewest clouds that each level has been won with, by its title.
-live fewest_clouds = storage.slot("fewest-clouds", Map<Text, Int>())
+data Results { fewest_clouds: Map<Text, Int> = Map() }
+Results is Json
+
+live results = storage.slot("results", Results {})
 
 pub fn record_win(level: Level, clouds: Int) {
-  @fewest_clouds.change(it => it[level.title] = min(clouds, it.get(level.title) else clouds))
+  @results.change(it => {
+    best = it.fewest_clouds.get(level.title) else clouds
+    it.fewest_clouds[level.title] = min(clouds, best)
+  })
 }
 
 pub fn stars(level: Level) -> Int {
-  clouds = @fewest_clouds.value.get(level.title) else return 0
+  clouds = @results.value.fewest_clouds.get(level.title) else return 0
   level.stars(clouds)
 }
 

@@ -66,7 +66,7 @@ test "winning the last level first leads back to the ones that were skipped" {
 
 test "a save that can't be read doesn't stop the game" {
   tab = open_game()
-  tab.store(:local, "fewest-clouds", "not a record")
+  tab.store(:local, "results", "not a record")
   tab.reload()
   play(tab, levels.all[0].solution[0])
   expect first_level_stars(tab) == "★★★"
