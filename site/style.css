@@ -26,6 +26,8 @@ aside { display: grid; align-content: start; gap: 1.1rem; padding: 1rem; backgro
 aside header { display: flex; justify-content: space-between; align-items: baseline }
 aside small { color: var(--haze); font-size: 0.8rem }
 aside h2 { margin: 0 0 0.4rem; font-size: 1.05rem }
+button:not(.primary, .ghost, [role=tab]) { background: #ffffff14 }
+button:not(.primary, .ghost, [role=tab]):enabled:hover { background: #ffffff28 }
 dialog { background: var(--dusk) }
 
 .stage {

@@ -38,4 +38,7 @@ test "a phone shows the map and the button together, and a finger can aim" {
   tab.finger_move(css(".map"), 60.0, 205.0)
   tab.finger_up()
   expect player.readings(tab) == ["150°", "100%", "1,200 m"]
+
+  tab.tap("Send the cloud")
+  expect tab.bounding_box("Send the cloud").y.is_near(button.y, 1.5)
 }

@@ -1,4 +1,4 @@
-.banner { display: flex; flex-wrap: wrap; align-items: start; gap: 0.5rem 1rem; min-height: 6.2rem; padding: 0.8rem 1rem 0 }
+.banner { display: flex; flex-wrap: wrap; align-items: start; gap: 0.5rem 1rem; padding: 0.8rem 1rem 0 }
 .words { flex: 1 1 16rem }
 h2 { margin: 0; font-size: 1.5rem }
 p { margin: 0.1rem 0 0; font-size: 1rem; text-shadow: 0 1px 6px #1c2f55 }
@@ -14,6 +14,12 @@ p { margin: 0.1rem 0 0; font-size: 1rem; text-shadow: 0 1px 6px #1c2f55 }
 }
 
 @keyframes arrive { from { opacity: 0; translate: 0 1.5rem } }
+
+/* The banner keeps one height, so that the buttons below it don't move under a finger. */
+@media (width < 56rem) {
+  .banner { align-content: start; position: relative; z-index: 1; height: 7.5rem }
+  p { font-size: 0.9rem }
+}
 
 @media (min-width: 56rem) {
   .banner { position: absolute; inset: 0 0 auto; z-index: 1; pointer-events: none }

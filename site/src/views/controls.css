@@ -6,8 +6,7 @@ fieldset { margin: 0; padding: 0; border: 0 }
 .clouds-left { color: var(--foreground) }
 .send { height: 2.75rem; font-size: 1rem; font-weight: 700 }
 .others { display: flex; gap: 0.4rem }
-.others button { flex: 1; padding-inline: 0; background: #ffffff14 }
-.others button:enabled:hover { background: #ffffff28 }
+.others button { flex: 1; padding-inline: 0 }
 
 /* On a phone each setting takes one line, so that the map and the button show together. */
 @media (width < 56rem) {
