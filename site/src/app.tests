@@ -42,3 +42,12 @@ test "a phone shows the map and the button together, and a finger can aim" {
   tab.tap("Send the cloud")
   expect tab.bounding_box("Send the cloud").y.is_near(button.y, 1.5)
 }
+
+test "another level has its own land, with a green catchment where the first had a pink one" {
+  tab = player.open_game()
+  map = tab.bounding_box(css(".land"))
+  first = tab.color_at(css(".land"), map.width * 0.68, map.height * 0.8)
+  player.open_level(tab, 6)
+  last = tab.color_at(css(".land"), map.width * 0.68, map.height * 0.8)
+  expect first.r > first.g and last.g > last.r
+}

@@ -10,10 +10,10 @@ with test_tabs
 const straight = Shot { heading: 90, push: 50, height: 1200 }
 const downpour = Shot { heading: 58, push: 20, height: 1500 }
 
-// Looks for the yellow heart of the flower on top of Alma's trunk.
-fn has_flower(tab: BrowserTab) -> Bool {
-  world = levels.all[0].world()
-  cell = world.cactuses[0].cell
+// Looks for the yellow heart of the flower on top of a cactus's trunk.
+fn has_flower(tab: BrowserTab, level: Int = 0, index: Int = 0) -> Bool {
+  world = levels.all[level].world()
+  cell = world.cactuses[index].cell
   top = camera.ground_point(world.terrain.value, cell)
     - xy(0.0, 64.0 * 1.2 * camera.scale(cell.center()))
   wait(2s)
@@ -46,4 +46,19 @@ test "a flooded cactus has no flowers" {
   play(tab, downpour)
   expect gauge(tab)[0] == "flooded"
   expect not has_flower(tab)
+}
+
+test "each cactus has its own gauge, flowers and report" {
+  tab = open_game()
+  player.open_level(tab, 6)
+  play(tab, levels.all[5].solution[0])
+  expect gauge(tab)
+    == ["flowering", "289 of 200–320", "flowering", "335 of 250–380", "waiting", "0 of 440–560"]
+  expect player.message(tab) == "Hugo drank 289 and Inés drank 335 from that cloud."
+  expect has_flower(tab, level: 5, index: 1) and not has_flower(tab, level: 5, index: 2)
+
+  play(tab, Shot { heading: 150, push: 100, height: 2400 })
+  expect player.message(tab).starts_with("No water reached a cactus.")
+  play(tab, levels.all[5].solution[1])
+  expect has_flower(tab, level: 5, index: 2)
 }

@@ -34,6 +34,12 @@ test "the keys do what the help says, even once the focused button is disabled" 
   expect tab.is_visible("0 sent")
 }
 
+test "a key that's pressed twice sends one cloud, and one press takes it back" {
+  tab = open_game()
+  for key in ["s", "s", "z"] { tab.press(key) }
+  expect tab.is_visible("0 sent") and tab.is_disabled("Take back")
+}
+
 test "no cloud is sent from behind the help" {
   tab = open_game()
   tab.press("?")

@@ -51,3 +51,16 @@ test "the gold dots lie under the coming flight, and end at the third ridge" {
     expect ((color.r, color.g, color.b) == (255, 224, 138)) == (i < 70)
   }
 }
+
+test "a flight leaves white dots, which are blue where it rained" {
+  tab = open_game()
+  shot = Shot { heading: 90, push: 50, height: 1200 }
+  player.play(tab, shot)
+  tab.type("Heading", "150")
+  wait(500ms)
+  world = levels.all[0].world()
+  route = world.forecast(shot, 100.0)
+  for (i, red) in [(4, 255), (20, 85), (40, 85)] {
+    expect weather_at(tab, camera.surface_point(world.terrain.value, route[i].position)).r == red
+  }
+}
