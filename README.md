@@ -29,14 +29,14 @@ You can take a cloud back for free. Fewer clouds earn more stars, and the browse
 These are proved for any terrain and any shot, by the claims in site/src/rules.
 
 - **No water is made or lost.** The units in the cloud, on the ground, soaked in, drunk and off the map are never negative, and always add up to what was sent.
-- **Runoff goes downhill.** At each tick, a drop that stays on the ground moves to a lower cell beside it, and stands still only if there's none. New drops land only under the cloud.
+- **Runoff goes downhill.** After each tick, every drop on the ground has come from a higher cell beside it that had water, or has just fallen under the cloud, or lies where no neighbor is lower.
 - **A cactus flowers exactly when its total is from its thirst to its limit.** As the water runs, that total never falls, and gains no more than lay over its roots.
 - **A level is won exactly when** every cactus flowers, with no cloud in the air and no water on the ground.
 - **Passing over the ground condenses water only by lifting the cloud,** at one unit for each meter, and leaves the cloud clear of that ground.
 
 These are only tested.
 
-- Which of its fates a drop meets: that roots do drink, that dry ground takes one unit, and that the sea and the edges take the rest.
+- Which of its fates a drop meets: that roots do drink and how far they reach, that dry ground takes one unit, and that the sea and the edges take the rest.
 - The cloud's path on the wind, that it's given the height of the right ground, and that the forecast matches the flight.
 - That each level can be won and has no hollow that would trap water, and that a spread of shots all come to an end.
 - That the colored catchments agree with where water runs, at a sample of places.

@@ -46,10 +46,6 @@ pub fn Cell.neighbors(self) -> List<Cell> {
 
   var found = List<Cell>()
   for row in max(@row - 1, 0)..min(@row + 2, rows) {
-    invariant every cell: Cell {
-      if @touches(cell) and cell.row < row { found.has(cell) }
-    }
-
     for column in max(@column - 1, 0)..min(@column + 2, columns) {
       invariant every cell: Cell {
         if @touches(cell) and (cell.row, cell.column) < (row, column) { found.has(cell) }

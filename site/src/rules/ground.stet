@@ -59,6 +59,7 @@ pub fn Ground.flow(edit self, terrain: Terrain, cactuses: [Cactus]) {
 
   waiting = replace(edit @drops, [])
   for done, drop in waiting {
+    // Each drop is either counted again, or still waiting for its turn.
     invariant @total() + waiting.size - done == old @total()
 
     cell = drop.at
