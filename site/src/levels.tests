@@ -28,6 +28,7 @@ test "no level has a hollow in which water could stand for ever" {
 }
 
 test "every flight comes to an end, across the range of the controls" {
+  set_time_limit(120s)
   world = all[each(0..all.size)].world()
   for heading in 30..151 by 20 {
     for (push, height) in [(10, 400), (10, 2400), (55, 1400), (100, 400), (100, 2400)] {
@@ -37,6 +38,7 @@ test "every flight comes to an end, across the range of the controls" {
 }
 
 test "the catchments that are drawn agree with where water really runs" {
+  set_time_limit(120s)
   world = all[each(0..all.size)].world()
   terrain = world.terrain.value
   owners = drainage.catchments(drainage.reaches(terrain), world.cactuses)

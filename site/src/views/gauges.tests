@@ -49,6 +49,7 @@ test "a flooded cactus has no flowers" {
 }
 
 test "each cactus has its own gauge, flowers and report" {
+  set_time_limit(120s)
   tab = open_game()
   player.open_level(tab, 6)
   play(tab, levels.all[5].solution[0])

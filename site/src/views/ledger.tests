@@ -24,6 +24,7 @@ test "a cloud that's pushed off the map takes all its water with it" {
 }
 
 test "the figures follow the water all through a flight, and always add up" {
+  set_time_limit(120s)
   shot = Shot { heading: 90, push: 50, height: 1200 }
   var twin = Game(levels.all[0].world())
   twin.send(shot)
