@@ -53,3 +53,13 @@ test "a double click sends one cloud" {
   tab.double_click("Send the cloud")
   expect standing(tab) == ["2 of 3 left", "0", "1,000 sent"] and tab.is_disabled("Heading")
 }
+
+test "flooding the second cactus loses the level, though the first is still dry" {
+  set_time_limit(120s)
+  tab = open_game()
+  player.open_level(tab, 4)
+  player.play(tab, Shot { heading: 120, push: 100, height: 1400 })
+  expect standing(tab) == ["3 of 4 left", "0", "257", "1,000 sent"]
+  expect message(tab) == "That was too much for Elio. Take the cloud back, or start over."
+  expect tab.is_disabled("Send the cloud")
+}

@@ -61,8 +61,10 @@ pub fn Game.ledger(self) -> Ledger {
 }
 
 pub fn Game.stages(self) -> List<Stage> {
+  claim result.size == @world.cactuses.size
   claim every i, cactus in @world.cactuses {
     (result[i] == :flowering) == (cactus.thirst <= @ground.drunk[i] <= cactus.limit)
+      and (result[i] == :flooded) == (@ground.drunk[i] > cactus.limit)
   }
 
   List.filled_by(@world.cactuses.size, i => @world.cactuses[i].stage(@ground.drunk[i]))
@@ -74,8 +76,16 @@ pub fn Game.phase(self) -> Phase {
     cactus.thirst <= @ground.drunk[i] <= cactus.limit
   }
 
+  spec any_flooded = any i, cactus in @world.cactuses { @ground.drunk[i] > cactus.limit }
+  spec is_undecided = is_still and not all_flower and not any_flooded
+
   // Nobody wins while water that could flood a cactus is still on its way.
   claim (result == :won) == (is_still and all_flower)
+  claim (result == :flooded) == (is_still and any_flooded)
+  claim (result == :aiming) == (is_undecided and @sent < @world.cloud_count)
+  claim (result == :out_of_clouds) == (is_undecided and @sent == @world.cloud_count)
+  claim (result == :drifting) == (@cloud is not none)
+  claim (result == :draining) == (@cloud is none and not @ground.drops.is_empty())
 
   if @cloud is not none { return :drifting }
   if not @ground.drops.is_empty() { return :draining }
@@ -95,7 +105,11 @@ pub fn Game.send(edit self, shot: Shot) {
   @sent += 1
 }
 
-pub fn Game.is_moving(self) -> Bool { @phase() is :drifting | :draining }
+pub fn Game.is_moving(self) -> Bool {
+  claim result == (@cloud is not none or not @ground.drops.is_empty())
+
+  @phase() is :drifting | :draining
+}
 
 // Moves the runoff and the cloud on by one tick. Returns where the cloud got to, if it's over the
 // map.

@@ -66,3 +66,8 @@ test "a forecast is the start of the real flight, even over wet ground" (shot: S
   expect not route.is_empty()
   for waypoint in route { expect game.tick() == waypoint }
 }
+
+test "a flood ends the game, even with a cloud to spare" {
+  game = played(trough(10, 60), [low, high])
+  expect (game.phase(), game.sent) == (:flooded, 1)
+}
