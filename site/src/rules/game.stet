@@ -51,6 +51,13 @@ pub fn Game.ledger(self) -> Ledger {
   claim parts.sum() == @sent * full_load
   claim every units in parts { units >= 0 }
 
+  // Each figure counts the water in its own place.
+  claim result.in_cloud == (@cloud.map(aloft => aloft.vapor + aloft.droplets) else 0)
+  claim result.on_ground == @ground.drops.size
+  claim result.in_sand == @ground.damp.size
+  claim result.in_cactuses == @ground.drunk.sum()
+  claim result.off_map == @ground.run_off + @blown_away
+
   Ledger {
     in_cloud: @cloud?.water() else 0,
     on_ground: @ground.drops.size,

@@ -36,6 +36,15 @@ test "rain on a far mountain runs to the cactus, and the rest blows away" {
   expect game.phase() == :won
 }
 
+// Of the 288 units that the first tick condenses, a seventh falls at once.
+test "the ledger tells the water in the cloud from the rain on the ground" {
+  var game = Game(trough(270, 290))
+  game.send(low)
+  _ = game.tick()
+  expect game.ledger()
+    == Ledger { in_cloud: 958, on_ground: 42, in_sand: 0, in_cactuses: 0, off_map: 0 }
+}
+
 test "a cactus adds up the water from every cloud" {
   expect played(trough(500, 548), [low]).phase() == :aiming
   expect played(trough(500, 548), [low, low]).phase() == :won
