@@ -17,4 +17,8 @@ pub fn Cactus.stage(self, total: Int) -> Stage {
 }
 
 // The roots spread under the cactus's own cell and the eight around it.
-pub fn Cactus.has_roots_in(self, cell: Cell) -> Bool { cell == @cell or @cell.touches(cell) }
+pub fn Cactus.has_roots_in(self, cell: Cell) -> Bool {
+  claim result == ((cell.column - @cell.column).abs() <= 1 and (cell.row - @cell.row).abs() <= 1)
+
+  cell == @cell or @cell.touches(cell)
+}

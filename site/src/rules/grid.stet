@@ -25,7 +25,11 @@ pub fn all_cells() -> List<Cell> {
 }
 
 // The cell's place in a list that has an item for every cell.
-pub fn Cell.index(self) -> Int { @row * columns + @column }
+pub fn Cell.index(self) -> Int {
+  claim result % columns == @column and result / columns == @row
+
+  @row * columns + @column
+}
 
 pub fn Cell.center(self) -> Vector { Vector { x: F64(@column), y: F64(@row) } }
 
@@ -35,6 +39,8 @@ pub fn Cell.is_on_edge(self) -> Bool {
 
 // Whether the cells share a side or a corner.
 pub fn Cell.touches(self, other: Cell) -> Bool {
+  claim result == (max((@column - other.column).abs(), (@row - other.row).abs()) == 1)
+
   self != other and -1 <= @column - other.column <= 1 and -1 <= @row - other.row <= 1
 }
 

@@ -17,10 +17,19 @@ pub fn Terrain.height(self, cell: Cell) -> Elevation { @heights[cell.index()] }
 
 pub fn Terrain.is_sea(self, cell: Cell) -> Bool { @height(cell) == 0 }
 
-pub fn Terrain.is_rock(self, cell: Cell) -> Bool { @height(cell) >= rock_line }
+pub fn Terrain.is_rock(self, cell: Cell) -> Bool {
+  claim result == (@height(cell) >= 900)
+
+  @height(cell) >= rock_line
+}
 
 // Whether water that gets here leaves the map.
-pub fn Terrain.is_outlet(self, cell: Cell) -> Bool { cell.is_on_edge() or @is_sea(cell) }
+pub fn Terrain.is_outlet(self, cell: Cell) -> Bool {
+  spec is_inside = 0 < cell.column < grid.columns - 1 and 0 < cell.row < grid.rows - 1
+  claim result == not (is_inside and @height(cell) > 0)
+
+  cell.is_on_edge() or @is_sea(cell)
+}
 
 // How steeply the ground falls to a neighbor. A diagonal step is about 7/5 as long as a straight
 // one.

@@ -32,3 +32,10 @@ test "water leaves by the sea and by all four edges" {
   expect terrain.is_outlet(middle)
   expect grid.all_cells().count(cell => terrain.is_outlet(cell)) == 2 * 120 + 2 * 70 + 1
 }
+
+test "the land begins at 1 m, and bare rock at 900 m" {
+  heights: List<Elevation> = [0, 1, 899, 900, 9000]
+  terrains = heights.map(height => plain_with([(10, 10, height)]))
+  expect terrains.map(terrain => terrain.is_outlet(middle)) == [true, false, false, false, false]
+  expect terrains.map(terrain => terrain.is_rock(middle)) == [false, false, false, true, true]
+}
