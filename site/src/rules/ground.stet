@@ -57,6 +57,11 @@ pub fn Ground.flow(edit self, terrain: Terrain, cactuses: [Cactus]) {
     0 <= @drunk[i] - old @drunk[i] <= (old @drops).count(drop => cactuses[i].has_roots_in(drop.at))
   }
 
+  // These are the only ways for a drop to end, and each happens whenever it can.
+  claim roots_drank(cactuses, old self, self)
+  claim outlets_drained(terrain, cactuses, old self, self)
+  claim sand_soaked(terrain, cactuses, old self, self)
+
   waiting = replace(edit @drops, [])
   for done, drop in waiting {
     // Each drop is either counted again, or still waiting for its turn.
@@ -73,6 +78,61 @@ pub fn Ground.flow(edit self, terrain: Terrain, cactuses: [Cactus]) {
       @drops.push(Drop { from: cell, at: terrain.downhill(cell) else cell })
     }
   }
+}
+
+// Each cactus gained exactly the water that lay over its roots. Where two share a cell, the one
+// that's listed first drinks from it.
+pub spec fn roots_drank(cactuses: [Cactus], before: Ground, after: Ground) -> Bool {
+  before.drunk.size == cactuses.size
+    and after.drunk.size == cactuses.size
+    and every i in 0..cactuses.size {
+      after.drunk[i]
+        == before.drunk[i] + before.drops.count(drop => drinks_from(cactuses, i, drop.at))
+    }
+}
+
+// The water that left the map is exactly what lay on the sea or an edge, clear of any roots.
+pub spec fn outlets_drained(
+  terrain: Terrain,
+  cactuses: [Cactus],
+  before: Ground,
+  after: Ground,
+) -> Bool {
+  leaving =
+    before.drops.count(drop => terrain.is_outlet(drop.at) and not has_roots(cactuses, drop.at))
+  after.run_off == before.run_off + leaving
+}
+
+// Damp ground stayed damp. Dry ground became damp exactly where water lay on open ground below the
+// rock.
+pub spec fn sand_soaked(
+  terrain: Terrain,
+  cactuses: [Cactus],
+  before: Ground,
+  after: Ground,
+) -> Bool {
+  every cell: Cell {
+    is_sand = is_open(terrain, cactuses, cell) and not terrain.is_rock(cell)
+    after.damp.has(cell)
+      == (before.damp.has(cell) or (is_sand and units_at(before.drops, cell) > 0))
+  }
+}
+
+spec fn units_at(drops: [Drop], cell: Cell) -> Int { drops.count(drop => drop.at == cell) }
+
+spec fn has_roots(cactuses: [Cactus], cell: Cell) -> Bool {
+  any cactus in cactuses { cactus.has_roots_in(cell) }
+}
+
+spec fn drinks_from(cactuses: [Cactus], index: Int, cell: Cell) -> Bool {
+  every i, cactus in cactuses {
+    if i <= index { cactus.has_roots_in(cell) == (i == index) }
+  }
+}
+
+// Neither roots nor an outlet will take the water that's here.
+spec fn is_open(terrain: Terrain, cactuses: [Cactus], cell: Cell) -> Bool {
+  not has_roots(cactuses, cell) and not terrain.is_outlet(cell)
 }
 
 // A drop either went to a lower neighbor, or stayed because there's none.

@@ -1,3 +1,6 @@
+import ./grid { Column, Row }
+import ./terrain { Elevation }
+
 const ada = Cactus { name: "Ada", cell: Cell { column: 40, row: 10 }, thirst: 3, limit: 5 }
 
 // It falls 10 m with each step east, so the last column of rock is 30.
@@ -8,6 +11,41 @@ fn after_rain(terrain: Terrain, cell: Cell, units: Int) -> Ground {
   for _ in 0..units { ground.drops.push(Drop { from: cell, at: cell }) }
   for _ in 0..200 { ground.flow(terrain, [ada]) }
   ground
+}
+
+type Fate = drunk | off_map | soaked | running
+
+// What one turn does to a single drop, on a plain of this height.
+fn fate(height: Elevation, column: Column, row: Row) -> Fate {
+  cell = Cell { column, row }
+  var ground = Ground { drunk: [0], drops: [Drop { from: cell, at: cell }] }
+  ground.flow(Terrain.shaped(_ => height), [ada])
+  if ground.drunk[0] == 1 { return :drunk }
+  if ground.run_off == 1 { return :off_map }
+  if ground.damp.has(cell) { :soaked } else { :running }
+}
+
+test fate {
+  0, 60, 30     => :off_map
+  1, 60, 30     => :soaked
+  899, 60, 30   => :soaked
+  900, 60, 30   => :running
+  2601, 60, 30  => :running
+  9000, 118, 70 => :running
+  9000, 119, 70 => :off_map
+  500, 60, 0    => :off_map
+  0, 40, 10     => :drunk
+  500, 39, 9    => :drunk
+  9000, 41, 11  => :drunk
+  500, 42, 10   => :soaked
+}
+
+test "where two cactuses' roots meet, the first drinks it all" {
+  neighbor = Cactus { ..ada, cell: Cell { column: 42, row: 10 } }
+  var ground = Ground(2)
+  ground.catch_rain(neighbor.cell, 9, 0)
+  ground.flow(slope(), [ada, neighbor])
+  expect ground.drunk == [3, 6]
 }
 
 test "a cactus flowers from its thirst to its limit, with both included" {
