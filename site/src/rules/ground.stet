@@ -62,6 +62,9 @@ pub fn Ground.flow(edit self, terrain: Terrain, cactuses: [Cactus]) {
   claim outlets_drained(terrain, cactuses, old self, self)
   claim sand_soaked(terrain, cactuses, old self, self)
 
+  // All the rest run on, each from its own place.
+  claim rest_ran_on(terrain, cactuses, old self, @drops)
+
   waiting = replace(edit @drops, [])
   for done, drop in waiting {
     // Each drop is either counted again, or still waiting for its turn.
@@ -116,6 +119,32 @@ pub spec fn sand_soaked(
     after.damp.has(cell)
       == (before.damp.has(cell) or (is_sand and units_at(before.drops, cell) > 0))
   }
+}
+
+// As many drops set out from each cell as lay there, less those that it took. Drops are all alike,
+// so this pairs each one in `runoff` with its own earlier drop.
+pub spec fn rest_ran_on(
+  terrain: Terrain,
+  cactuses: [Cactus],
+  before: Ground,
+  runoff: [Drop],
+) -> Bool {
+  every cell: Cell {
+    runoff.count(drop => drop.from == cell)
+      == units_left(terrain, cactuses, before.damp, cell, units_at(before.drops, cell))
+  }
+}
+
+// How many of the units on a cell it doesn't take.
+spec fn units_left(
+  terrain: Terrain,
+  cactuses: [Cactus],
+  damp: Set<Cell>,
+  cell: Cell,
+  units: Int,
+) -> Int {
+  if not is_open(terrain, cactuses, cell) { return 0 }
+  if terrain.is_rock(cell) or damp.has(cell) { units } else { max(units - 1, 0) }
 }
 
 spec fn units_at(drops: [Drop], cell: Cell) -> Int { drops.count(drop => drop.at == cell) }

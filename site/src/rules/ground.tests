@@ -70,6 +70,17 @@ test "a light shower soaks in before it gets anywhere" {
   expect (ground.damp.size, ground.drunk[0]) == (8, 0)
 }
 
+test "drops in different places each run on from their own" {
+  (north, south) = (Cell { column: 5, row: 5 }, Cell { column: 20, row: 60 })
+  var ground = Ground {
+    drunk: [0],
+    drops: [north, south, south].map(cell => Drop { from: cell, at: cell }),
+  }
+
+  ground.flow(slope(), [ada])
+  expect ground.drops.map(drop => (drop.at.column, drop.at.row)) == [(6, 5), (21, 60), (21, 60)]
+}
+
 test "water stands in a hollow, and doesn't climb out" {
   bowl = Terrain.shaped(cell => 1000 + (cell.column - 60).abs() + (cell.row - 30).abs())
   ground = after_rain(bowl, Cell { column: 50, row: 40 }, 4)
