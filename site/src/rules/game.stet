@@ -2,7 +2,7 @@
 import ./cactus { Cactus, Stage }
 import ./cloud { Cloud, Shot, Wind, full_load }
 import ./grid { Cell, Vector }
-import ./ground { Ground, has_fallen, is_downhill }
+import ./ground { Ground, has_fallen, has_had_one_turn, is_downhill }
 import ./terrain { Terrain }
 
 // Everything that stays the same during a game.
@@ -127,6 +127,21 @@ pub fn Game.tick(edit self) -> Waypoint? {
   claim every drop in @ground.drops {
     is_downhill(@world.terrain.value, drop)
       or (result?.position.cell() is some(below) and has_fallen(drop, below))
+  }
+
+  // The water that was on the ground has had exactly one turn, and the rest is the waypoint's rain.
+  claim has_had_one_turn(
+    @world.terrain.value,
+    @world.cactuses,
+    old @ground,
+    @ground,
+    result?.rain else 0,
+  )
+  claim if result is some(waypoint) {
+    waypoint.position.cell() is some(below)
+      and every drop in @ground.drops[@ground.drops.size - waypoint.rain..] {
+        has_fallen(drop, below)
+      }
   }
 
   @ground.flow(@world.terrain.value, @world.cactuses)

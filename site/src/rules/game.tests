@@ -45,6 +45,18 @@ test "the ledger tells the water in the cloud from the rain on the ground" {
     == Ledger { in_cloud: 958, on_ground: 42, in_sand: 0, in_cactuses: 0, off_map: 0 }
 }
 
+test "runoff moves one cell at each tick" {
+  var game = Game(trough(270, 290))
+  game.send(low)
+
+  // By now the rain has stopped, and has all gathered in the bottom of the trough.
+  for _ in 0..40 { _ = game.tick() }
+  columns = game.ground.drops.map(drop => Int(drop.at.column))
+  _ = game.tick()
+  expect columns.size == 274
+  expect game.ground.drops.map(drop => drop.at.column - 1) == columns
+}
+
 test "a cactus adds up the water from every cloud" {
   expect played(trough(500, 548), [low]).phase() == :aiming
   expect played(trough(500, 548), [low, low]).phase() == :won

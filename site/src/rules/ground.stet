@@ -83,6 +83,24 @@ pub fn Ground.flow(edit self, terrain: Terrain, cactuses: [Cactus]) {
   }
 }
 
+// Every drop in `before` has met its fate or run one cell downhill, and nothing else has changed,
+// except that `rain` new drops have been added after them.
+pub spec fn has_had_one_turn(
+  terrain: Terrain,
+  cactuses: [Cactus],
+  before: Ground,
+  after: Ground,
+  rain: Int,
+) -> Bool {
+  if rain < 0 or rain > after.drops.size { return false }
+  runoff = after.drops[..after.drops.size - rain]
+  roots_drank(cactuses, before, after)
+    and outlets_drained(terrain, cactuses, before, after)
+    and sand_soaked(terrain, cactuses, before, after)
+    and rest_ran_on(terrain, cactuses, before, runoff)
+    and every drop in runoff { is_downhill(terrain, drop) }
+}
+
 // Each cactus gained exactly the water that lay over its roots. Where two share a cell, the one
 // that's listed first drinks from it.
 pub spec fn roots_drank(cactuses: [Cactus], before: Ground, after: Ground) -> Bool {
