@@ -51,6 +51,7 @@ pub type Cloud {
 
 pub fn Cloud.new(position: Vector, shot: Shot) -> Cloud {
   claim result.vapor == full_load and result.droplets == 0
+  claim identical(result.position, position) and result.altitude == shot.height
 
   Cloud {
     position,
@@ -63,7 +64,12 @@ pub fn Cloud.new(position: Vector, shot: Shot) -> Cloud {
 
 pub fn Cloud.water(self) -> Int { @vapor + @droplets }
 
+// Where the wind and what's left of the push will take the cloud in one tick.
+pub spec fn Cloud.next_position(self, wind: Wind) -> Vector { @position + (wind.at(@position) + @momentum) }
+
 pub fn Cloud.drift(edit self, wind: Wind) {
+  claim identical(self, Cloud { ..old self, position: old @next_position(wind), momentum: @momentum })
+
   @position += wind.at(@position) + @momentum
   @momentum *= momentum_kept
 }

@@ -1,6 +1,6 @@
 // One attempt at a landscape: the clouds that were sent, and where all their water is.
 import ./cactus { Cactus, Stage }
-import ./cloud { Cloud, Shot, Wind, full_load }
+import ./cloud { Cloud, Shot, Wind, clearance, full_load }
 import ./grid { Cell, Vector }
 import ./ground { Ground, has_fallen, has_had_one_turn, is_downhill }
 import ./terrain { Terrain }
@@ -35,10 +35,15 @@ pub type Game {
   // Every unit that was sent is in the cloud, has landed, or was carried off the map.
   claim @sent * full_load == (@cloud?.water() else 0) + @ground.total() + @blown_away
   claim @blown_away >= 0
+  claim if @cloud is some(aloft) { aloft.water() > 0 }
   claim 0 <= @sent <= @world.cloud_count
   claim @ground.drunk.size == @world.cactuses.size
 
-pub fn Game.new(take world: World) -> Game { Game { ground: Ground(world.cactuses.size), world } }
+pub fn Game.new(take world: World) -> Game {
+  claim identical(result.world, old world) and result.sent == 0
+
+  Game { ground: Ground(world.cactuses.size), world }
+}
 
 pub fn Game.ledger(self) -> Ledger {
   spec parts = [
@@ -105,7 +110,8 @@ pub fn Game.phase(self) -> Phase {
 // Does nothing unless the game is waiting for a cloud.
 pub fn Game.send(edit self, shot: Shot) {
   claim if old @phase() == :aiming { @sent == old @sent + 1 } else { identical(self, old self) }
-  claim identical(@ground, old @ground)
+  claim identical(@ground, old @ground) and identical(@world, old @world)
+  claim if old @phase() == :aiming { identical(@cloud, some(Cloud(@world.start, shot))) }
 
   if @phase() != :aiming { return }
   @cloud = Cloud(@world.start, shot)
@@ -144,6 +150,13 @@ pub fn Game.tick(edit self) -> Waypoint? {
       }
   }
 
+  // The cloud takes one step. Its water is blown away only if that step crosses an edge.
+  claim match (old @cloud, result) {
+    (some(before), some(waypoint)) => has_flown(@world, before, waypoint, @cloud)
+    (some(before), none) => before.next_position(@world.wind).cell() is none and @cloud is none
+    (none, _) => result is none and @cloud is none
+  }
+
   @ground.flow(@world.terrain.value, @world.cactuses)
   var drifting = try @cloud.take()
   drifting.drift(@world.wind)
@@ -158,6 +171,24 @@ pub fn Game.tick(edit self) -> Waypoint? {
   waypoint = Waypoint { position: drifting.position, altitude: drifting.altitude, rain }
   if drifting.water() > 0 { @cloud = drifting }
   waypoint
+}
+
+// A cloud has moved on to a waypoint, clear of the ground there. It has condensed a unit for each
+// meter that this lifted it, and has lost only the rain.
+spec fn has_flown(world: World, before: Cloud, waypoint: Waypoint, after: Cloud?) -> Bool {
+  below = waypoint.position.cell() else return false
+  lowest = world.terrain.height(below) + clearance
+  condensed = min(max(lowest - before.altitude, 0), before.vapor)
+  identical(waypoint.position, before.next_position(world.wind))
+    and lowest <= waypoint.altitude <= max(lowest, before.altitude)
+    and (after?.vapor else 0) == before.vapor - condensed
+    and (after?.droplets else 0) == before.droplets + condensed - waypoint.rain
+    and (waypoint.rain > 0) == (before.droplets + condensed > 0)
+    and if after is some(aloft) {
+      identical(aloft.position, waypoint.position) and aloft.altitude == waypoint.altitude
+    } else {
+      true
+    }
 }
 
 // Returns the flight that a shot would make, as far east as a column.

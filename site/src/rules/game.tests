@@ -85,7 +85,12 @@ test "a forecast is the start of the real flight, even over wet ground" (shot: S
   game.send(shot)
   route = world.forecast(shot, 70.0)
   expect not route.is_empty()
-  for waypoint in route { expect game.tick() == waypoint }
+  for waypoint in route {
+    expect game.tick() == waypoint and waypoint.position.x <= 70.0
+  }
+
+  // It doesn't stop early.
+  if game.tick() is some(next) { expect next.position.x > 70.0 }
 }
 
 test "a flood ends the game, even with a cloud to spare" {
