@@ -2,8 +2,9 @@
 import ./levels
 import ./picture/survey { Survey }
 import ./progress
+import ./rules/attempt { Attempt }
 import ./rules/cloud { Shot }
-import ./rules/game { Game, Waypoint }
+import ./rules/game { Waypoint }
 
 const milliseconds_per_tick = 50.0
 const opening_shot = Shot { heading: 90, push: 50, height: 1200 }
@@ -11,15 +12,13 @@ const opening_shot = Shot { heading: 90, push: 50, height: 1200 }
 // The forecast stops at about the third ridge, and the rest is left to the player's eye.
 const forecast_column = 70.0
 
-// A cloud that was sent, with the game to go back to if it's taken back.
-pub data Turn { before: Game, shot: Shot }
-
 pub var level_index: Int = progress.first_unfinished() else 0
 pub live level = levels.all[@level_index]
-pub var turns: List<Turn> = []
-pub var game = Game(@level.world())
+var current = Attempt(@level.world(), opening_shot)
+pub live game = @current.game
+pub live shot = @current.shot
+pub live turns = @current.turns
 pub var land = Frozen.of(Survey(@game.world))
-pub var shot = opening_shot
 
 // The flight of the latest cloud, as far as it has got.
 pub var trail: List<Waypoint> = []
@@ -44,21 +43,16 @@ pub live next_level: Int? = if @level_index + 1 < levels.all.size {
 pub fn open_level(index: Int) {
   if index == @level_index { return }
   @level_index = index
-  @game = Game(@level.world())
+  @current = Attempt(@level.world(), opening_shot)
   @land = Frozen.of(Survey(@game.world))
-  @turns = []
   @trail = []
-  @shot = opening_shot
 }
 
-pub fn aim(wanted: Shot) {
-  if @is_aiming { @shot = wanted }
-}
+pub fn aim(wanted: Shot) { @current.aim(wanted) }
 
 pub fn send() {
   if not @is_aiming { return }
-  @turns.push(Turn { before: @game, shot: @shot })
-  @game.send(@shot)
+  @current.send()
   @trail = []
   @between_ticks = 0.0
 }
@@ -67,15 +61,9 @@ pub fn skip_ahead() {
   while @game.is_moving() { tick() }
 }
 
-pub fn take_back() {
-  turn = @turns.pop() else return
-  @game = turn.before
-  @shot = turn.shot
-}
+pub fn take_back() { @current.take_back() }
 
-pub fn start_over() {
-  while not @turns.is_empty() { take_back() }
-}
+pub fn start_over() { @current.start_over() }
 
 task play {
   run while @game.is_moving()
@@ -95,6 +83,6 @@ task play {
 }
 
 fn tick() {
-  if @game.tick() is some(waypoint) { @trail.push(waypoint) }
+  if @current.tick() is some(waypoint) { @trail.push(waypoint) }
   if @game.phase() == :won { progress.record_win(@level, @game.sent) }
 }

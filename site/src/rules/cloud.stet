@@ -65,10 +65,16 @@ pub fn Cloud.new(position: Vector, shot: Shot) -> Cloud {
 pub fn Cloud.water(self) -> Int { @vapor + @droplets }
 
 // Where the wind and what's left of the push will take the cloud in one tick.
-pub spec fn Cloud.next_position(self, wind: Wind) -> Vector { @position + (wind.at(@position) + @momentum) }
+pub spec fn Cloud.next_position(self, wind: Wind) -> Vector {
+  @position + (wind.at(@position) + @momentum)
+}
 
 pub fn Cloud.drift(edit self, wind: Wind) {
-  claim identical(self, Cloud { ..old self, position: old @next_position(wind), momentum: @momentum })
+  claim identical(self, Cloud {
+    ..old self,
+    position: old @next_position(wind),
+    momentum: @momentum,
+  })
 
   @position += wind.at(@position) + @momentum
   @momentum *= momentum_kept

@@ -1,4 +1,4 @@
-// One attempt at a landscape: the clouds that were sent, and where all their water is.
+// One game on a landscape: the clouds that were sent, and where all their water is.
 import ./cactus { Cactus, Stage }
 import ./cloud { Cloud, Shot, Wind, clearance, full_load }
 import ./grid { Cell, Vector }

@@ -1,21 +1,7 @@
+import ./worlds { trough }
+
 const low = Shot { heading: 90, push: 50, height: 1000 }
 const high = Shot { heading: 90, push: 100, height: 2400 }
-
-// A cliff stands at column 10. Behind it, a trough of bare rock runs east along row 30 to one
-// cactus.
-fn trough(thirst: Int, limit: Int) -> World {
-  terrain = Terrain.shaped(cell => {
-    if cell.column < 10 { 0 } else { 1210 - 2 * cell.column + 20 * (cell.row - 30).abs() }
-  })
-
-  World {
-    terrain: Frozen.of(terrain),
-    wind: Wind { coast: Vector { x: 1.0 }, inland: Vector { x: 1.0 } },
-    start: Vector { x: 9.0, y: 30.0 },
-    cactuses: [Cactus { name: "Ada", cell: Cell { column: 100, row: 30 }, thirst, limit }],
-    cloud_count: 2,
-  }
-}
 
 fn played(world: World, shots: [Shot]) -> Game {
   var game = Game(world)

@@ -1,0 +1,101 @@
+// A game, with the aim for its next cloud and what's needed to take each cloud back.
+import ./cloud { Shot }
+import ./game { Game, Waypoint, World }
+
+// A cloud that was sent, with the game to go back to if it's taken back.
+pub data Turn { before: Game, shot: Shot }
+
+pub type Attempt {
+  pub readonly game: Game,
+  pub readonly shot: Shot,
+  pub readonly turns: List<Turn> = [],
+}
+  // Each cloud has one turn, which leads back to a game in the same world that's ready to play.
+  claim @turns.size == @game.sent
+  claim every i, turn in @turns {
+    turn.before.sent == i
+      and turn.before.phase() == :aiming
+      and identical(turn.before.world, @game.world)
+  }
+
+pub fn Attempt.new(take world: World, shot: Shot) -> Attempt {
+  claim identical(result.game.world, old world) and result.shot == shot and result.turns.is_empty()
+
+  Attempt { game: Game(world), shot }
+}
+
+pub fn Attempt.aim(edit self, wanted: Shot) {
+  claim identical(self, Attempt { ..old self, shot: @shot })
+  claim @shot == if @game.phase() == :aiming { wanted } else { old @shot }
+
+  if @game.phase() == :aiming { @shot = wanted }
+}
+
+pub fn Attempt.send(edit self) {
+  claim identical(@game, after_sending(old @game, old @shot)) and @shot == old @shot
+  claim if old @game.phase() == :aiming {
+    identical(@turns, old @turns + [Turn { before: old @game, shot: old @shot }])
+  } else {
+    identical(self, old self)
+  }
+
+  if @game.phase() != :aiming { return }
+  @turns.push(Turn { before: @game, shot: @shot })
+  @game.send(@shot)
+}
+
+pub fn Attempt.tick(edit self) -> Waypoint? {
+  claim identical((@game, result), after_tick(old @game))
+  claim identical(@turns, old @turns) and @shot == old @shot
+
+  @game.tick()
+}
+
+pub fn Attempt.take_back(edit self) {
+  claim match (old @turns).last() {
+    some(turn) => identical(@game, turn.before)
+      and @shot == turn.shot
+      and identical(@turns + [turn], old @turns)
+    none => identical(self, old self)
+  }
+
+  turn = @turns.pop() else return
+  @game = turn.before
+  @shot = turn.shot
+}
+
+pub fn Attempt.start_over(edit self) {
+  claim match (old @turns).first() {
+    some(turn) => identical(@game, turn.before) and @shot == turn.shot
+    none => identical(self, old self)
+  }
+
+  // Every cloud is back, and none has left any water behind.
+  claim @game.sent == 0 and @game.cloud is none and @game.ground.total() == 0
+
+  while not @turns.is_empty() { @take_back() }
+}
+
+// The functions below are only for proofs, since a claim can't make a call that edits.
+
+// Taking a cloud back undoes it entirely, however long it flew and wherever the player aimed next.
+pub fn is_undone(start: Attempt, ticks: Size, next_aim: Shot) -> ProofOnly<Bool> {
+  claim if start.game.phase() == :aiming { result }
+
+  var played = copy start
+  played.send()
+  for _ in 0..ticks { _ = played.tick() }
+  played.aim(next_aim)
+  played.take_back()
+  proof_only(identical(played, start))
+}
+
+fn after_sending(take played: Game, shot: Shot) -> Game {
+  played.send(shot)
+  played
+}
+
+fn after_tick(take played: Game) -> (Game, Waypoint?) {
+  waypoint = played.tick()
+  (played, waypoint)
+}
