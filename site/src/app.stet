@@ -10,6 +10,11 @@ import ./views/ledger { WaterLedger }
 import ./views/level_picker { LevelPicker }
 import ./views/map { Landscape }
 import ./views/side_view { SideView }
+import ./progress
+
+// Whatever the player does, nothing is saved except the result of a game that has been won.
+claim before progress.record_win(_, played) { played.phase() == :won }
+claim never uses Storage.set except [progress.record_win]
 
 type Overlay = help | solution
 

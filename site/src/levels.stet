@@ -33,6 +33,8 @@ pub fn Level.par(self) -> Size { @solution.size }
 
 // A win earns three stars, less one for each cloud over par.
 pub fn Level.stars(self, clouds: Int) -> Int {
+  claim result == max(3 - max(clouds - @solution.size, 0), 1)
+
   if clouds <= @par() { 3 } else if clouds == @par() + 1 { 2 } else { 1 }
 }
 

@@ -1,4 +1,4 @@
-import test_tabs { BrowserTab, css, wait }
+import test_tabs { BrowserTab, becomes_true, css, wait }
 import ./player { message, open_game, open_level, play, readings }
 import ./rules/cloud { Shot }
 
@@ -8,6 +8,12 @@ const straight = Shot { heading: 90, push: 50, height: 1200 }
 
 fn first_level_stars(tab: BrowserTab) -> Text {
   tab.texts(css("[role=tab]:first-child .earned")).join("")
+}
+
+fn all_stars(tab: BrowserTab) -> List<Int> {
+  [1, 2, 3, 4, 5, 6].map(
+    number => Int(tab.texts(css("[role=tab]:nth-child({number}) .earned")).join("").char_count())
+  )
 }
 
 test "the whole game can be played through" {
@@ -77,4 +83,57 @@ test "a flood earns no stars, though the cactus flowered on the way" {
   play(tab, straight)
   play(tab, Shot { heading: 58, push: 20, height: 1500 })
   expect tab.is_visible("flooded") and first_level_stars(tab) == ""
+}
+
+test "a win that's watched to its end is saved, and taking it back keeps the stars" {
+  set_time_limit(120s)
+  tab = open_game()
+  player.aim(tab, levels.all[0].solution[0])
+  tab.click("Send the cloud")
+  expect becomes_true(30s, () => tab.is_visible("flowering"))
+  expect first_level_stars(tab) == ""
+  expect becomes_true(30s, () => tab.is_visible("Next landscape"))
+  tab.click("Take back")
+  tab.reload()
+  expect first_level_stars(tab) == "★★★"
+}
+
+test "two tabs that play at once keep the best of both" {
+  set_time_limit(120s)
+  (ann, bo) = (open_game(), open_game())
+  play(bo, straight)
+  bo.click("Send the cloud")
+  play(ann, levels.all[0].solution[0])
+  ann.click("Next landscape")
+  play(ann, levels.all[1].solution[0])
+  bo.click("Skip ahead")
+  expect bo.texts(css(".banner .earned")) == ["★★"]
+  for tab in [ann, bo] { expect all_stars(tab) == [3, 3, 0, 0, 0, 0] }
+}
+
+// Results are saved under the levels' titles, so renaming a level would lose everyone's stars for
+// it.
+test "results that an earlier visit saved still show their stars" {
+  set_time_limit(120s)
+  saved = """
+    \{"fewest_clouds": \{
+      "First Rain": 3, "Three Passes": 2, "The Long Wash": 1,
+      "Crosswind": 2, "The Divide": 2, "Monsoon": 4
+    }}
+    """
+  tab = open_game()
+  tab.store(:local, "results", saved)
+  tab.reload()
+  expect all_stars(tab) == [1, 2, 3, 3, 2, 1]
+}
+
+test "a win still counts for this visit when the browser can't save it" {
+  set_time_limit(120s)
+  tab = open_game()
+  tab.set_storage_full(true)
+  play(tab, levels.all[0].solution[0])
+  expect tab.texts(css(".banner .earned")) == ["★★★"] and tab.stored(:local, "results") is none
+  tab.click("Next landscape")
+  expect tab.texts(css(".banner h2")) == ["Three Passes"]
+  expect first_level_stars(tab) == "★★★"
 }

@@ -84,5 +84,5 @@ task play {
 
 fn tick() {
   if @current.tick() is some(waypoint) { @trail.push(waypoint) }
-  if @game.phase() == :won { progress.record_win(@level, @game.sent) }
+  if @game.phase() == :won { progress.record_win(@level, @game) }
 }
