@@ -4,6 +4,7 @@ import ./player
 with test_tabs
 
 test "the sea is on the left of the map, and the desert is on the right" {
+  set_time_limit(120s)
   tab = open_tab("/")
   map = tab.bounding_box(css(".land"))
   sea = tab.color_at(css(".land"), map.width * 0.08, map.height * 0.8)
@@ -13,6 +14,7 @@ test "the sea is on the left of the map, and the desert is on the right" {
 }
 
 test "the sand that drains to a cactus is pinker than the sand that doesn't" {
+  set_time_limit(120s)
   tab = open_tab("/")
   map = tab.bounding_box(css(".land"))
   upstream = tab.color_at(css(".land"), map.width * 0.7, map.height * 0.7)
@@ -21,12 +23,14 @@ test "the sand that drains to a cactus is pinker than the sand that doesn't" {
 }
 
 test "the vanes show how the wind turns" {
+  set_time_limit(120s)
   tab = player.open_game()
   player.open_level(tab, 6)
   expect tab.texts(css(".vane")) == ["Wind at sea 58°", "Inland 127°"]
 }
 
 test "a phone shows the map and the button together, and a finger can aim" {
+  set_time_limit(120s)
   tab = open_blank_tab()
   tab.add_touch_screen()
   tab.resize(375, 780)
@@ -44,6 +48,7 @@ test "a phone shows the map and the button together, and a finger can aim" {
 }
 
 test "another level has its own land, with a green catchment where the first had a pink one" {
+  set_time_limit(120s)
   tab = player.open_game()
   map = tab.bounding_box(css(".land"))
   first = tab.color_at(css(".land"), map.width * 0.68, map.height * 0.8)

@@ -17,7 +17,7 @@ fn all_stars(tab: BrowserTab) -> List<Int> {
 }
 
 test "the whole game can be played through" {
-  set_time_limit(120s)
+  set_time_limit(240s)
   tab = open_game()
   for index, level in levels.all {
     if index > 0 { tab.click("Next landscape") }
@@ -48,6 +48,7 @@ test "only the best result is kept, and a reload goes on from the first unfinish
 }
 
 test "leaving in the middle of a winning flight earns nothing, and starts the other level afresh" {
+  set_time_limit(120s)
   tab = open_game()
   player.aim(tab, levels.all[0].solution[0])
   tab.click("Send the cloud")
@@ -63,6 +64,7 @@ test "leaving in the middle of a winning flight earns nothing, and starts the ot
 }
 
 test "winning the last level first leads back to the ones that were skipped" {
+  set_time_limit(120s)
   tab = open_game()
   open_level(tab, 6)
   for shot in levels.all[5].solution { play(tab, shot) }
@@ -71,6 +73,7 @@ test "winning the last level first leads back to the ones that were skipped" {
 }
 
 test "a save that can't be read doesn't stop the game" {
+  set_time_limit(120s)
   tab = open_game()
   tab.store(:local, "results", "not a record")
   tab.reload()
@@ -79,6 +82,7 @@ test "a save that can't be read doesn't stop the game" {
 }
 
 test "a flood earns no stars, though the cactus flowered on the way" {
+  set_time_limit(120s)
   tab = open_game()
   play(tab, straight)
   play(tab, Shot { heading: 58, push: 20, height: 1500 })

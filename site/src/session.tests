@@ -10,6 +10,7 @@ const wasted = Shot { heading: 150, push: 100, height: 2400 }
 fn standing(tab: BrowserTab) -> List<Text> { tab.texts(css(".clouds-left, .amount b, .sent")) }
 
 test "taking back a flood restores the water and the aim from before it" {
+  set_time_limit(120s)
   tab = open_game()
   expect tab.is_disabled("Take back") and tab.is_disabled("Start over")
   player.play(tab, straight)
@@ -27,6 +28,7 @@ test "taking back a flood restores the water and the aim from before it" {
 }
 
 test "the clouds run out, and starting over brings them back" {
+  set_time_limit(120s)
   tab = open_game()
   player.play(tab, straight)
   player.play(tab, wasted)
@@ -38,6 +40,7 @@ test "the clouds run out, and starting over brings them back" {
 }
 
 test "a cloud that's taken back in the middle of a storm leaves no water behind" {
+  set_time_limit(120s)
   tab = open_game()
   tab.click("Send the cloud")
   wait(4s)
@@ -49,6 +52,7 @@ test "a cloud that's taken back in the middle of a storm leaves no water behind"
 }
 
 test "a double click sends one cloud" {
+  set_time_limit(120s)
   tab = open_game()
   tab.double_click("Send the cloud")
   expect standing(tab) == ["2 of 3 left", "0", "1,000 sent"] and tab.is_disabled("Heading")

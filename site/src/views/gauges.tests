@@ -24,6 +24,7 @@ fn has_flower(tab: BrowserTab, level: Int = 0, index: Int = 0) -> Bool {
 fn gauge(tab: BrowserTab) -> List<Text> { tab.texts(css(".condition, .amount")) }
 
 test "a cactus waits, swells and then flowers" {
+  set_time_limit(120s)
   tab = open_game()
   expect gauge(tab) == ["waiting", "0 of 300–600"]
   play(tab, straight)
@@ -41,6 +42,7 @@ test "a cactus waits, swells and then flowers" {
 }
 
 test "a flooded cactus has no flowers" {
+  set_time_limit(120s)
   tab = open_game()
   play(tab, straight)
   play(tab, downpour)

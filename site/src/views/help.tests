@@ -4,6 +4,7 @@ import ../player { message, open_game, open_level }
 with test_tabs
 
 test "the solution wins, even after a wasted cloud" {
+  set_time_limit(120s)
   tab = open_game()
   open_level(tab, 4)
   expect tab.is_visible("Win with 2 for three stars")
@@ -20,6 +21,7 @@ test "the solution wins, even after a wasted cloud" {
 }
 
 test "the keys do what the help says, even once the focused button is disabled" {
+  set_time_limit(120s)
   tab = open_game()
   tab.click("Send the cloud")
   tab.press("s")
@@ -35,12 +37,14 @@ test "the keys do what the help says, even once the focused button is disabled" 
 }
 
 test "a key that's pressed twice sends one cloud, and one press takes it back" {
+  set_time_limit(120s)
   tab = open_game()
   for key in ["s", "s", "z"] { tab.press(key) }
   expect tab.is_visible("0 sent") and tab.is_disabled("Take back")
 }
 
 test "no cloud is sent from behind the help" {
+  set_time_limit(120s)
   tab = open_game()
   tab.press("?")
   expect tab.is_visible("Make the desert flower")
