@@ -1,4 +1,5 @@
 import ./land/drainage
+import ./picture/survey { Survey }
 import ./rules/game { Game }
 import ./rules/ground { Ground }
 
@@ -52,6 +53,26 @@ test "the catchments that are drawn agree with where water really runs" {
     while not soaked.drops.is_empty() { soaked.flow(terrain, world.cactuses) }
     for index, units in soaked.drunk { expect (units > 0) == (owner == index) }
   }
+}
+
+// Follows one drop down from a cell, to the cactus that drinks it.
+fn drinker(world: World, from: Cell) -> Int? {
+  var cell = from
+  loop {
+    for index, cactus in world.cactuses {
+      if cactus.has_roots_in(cell) { return index }
+    }
+
+    if world.terrain.is_outlet(cell) { return none }
+    cell = try world.terrain.downhill(cell)
+  }
+}
+
+test "every cell is surveyed as belonging to the cactus that its steepest way down leads to" {
+  set_time_limit(120s)
+  world = all[each(0..all.size)].world()
+  land = Survey(world)
+  for cell in grid.all_cells() { expect land.owner(cell) == drinker(world, cell) }
 }
 
 expect [1, 2, 3, 4].map(clouds => crosswind.stars(clouds)) == [3, 3, 2, 1]

@@ -62,8 +62,9 @@ pub fn Ground.flow(edit self, terrain: Terrain, cactuses: [Cactus]) {
   claim outlets_drained(terrain, cactuses, old self, self)
   claim sand_soaked(terrain, cactuses, old self, self)
 
-  // All the rest run on, each from its own place.
+  // All the rest run on, each from its own place and by the steepest way.
   claim rest_ran_on(terrain, cactuses, old self, @drops)
+  claim every drop in @drops { is_steepest(terrain, drop) }
 
   waiting = replace(edit @drops, [])
   for done, drop in waiting {
@@ -98,7 +99,7 @@ pub spec fn has_had_one_turn(
     and outlets_drained(terrain, cactuses, before, after)
     and sand_soaked(terrain, cactuses, before, after)
     and rest_ran_on(terrain, cactuses, before, runoff)
-    and every drop in runoff { is_downhill(terrain, drop) }
+    and every drop in runoff { is_downhill(terrain, drop) and is_steepest(terrain, drop) }
 }
 
 // Each cactus gained exactly the water that lay over its roots. Where two share a cell, the one
@@ -191,6 +192,11 @@ pub spec fn is_downhill(terrain: Terrain, drop: Drop) -> Bool {
   } else {
     drop.from.touches(drop.at) and terrain.height(drop.at) < terrain.height(drop.from)
   }
+}
+
+// The washes and catchments on the map are drawn along these same steps.
+pub spec fn is_steepest(terrain: Terrain, drop: Drop) -> Bool {
+  drop.at == (terrain.downhill(drop.from) else drop.from)
 }
 
 // A drop has landed on a cell or one of its neighbors, and hasn't moved yet.
