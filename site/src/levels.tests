@@ -1,5 +1,6 @@
 import ./land/drainage
 import ./picture/survey { Survey }
+import ./rules/cloud { Heading }
 import ./rules/game { Game }
 import ./rules/ground { Ground }
 
@@ -26,6 +27,32 @@ test "each level is won by its solution, and not by the opening aim" {
 test "no level has a hollow in which water could stand for ever" {
   terrain = all[each(0..all.size)].landform.build()
   expect grid.all_cells().all(cell => terrain.is_outlet(cell) or terrain.downhill(cell) is not none)
+}
+
+// Skip ahead runs until the cloud has gone, so one that hung in the air would freeze the page.
+test "no cloud can stall, since every wind and every heading carries it east" {
+  for level in all {
+    expect level.wind.coast.x >= 0.1 and level.wind.inland.x >= 0.1
+  }
+
+  for degrees in -360..=360 {
+    heading = Heading.of(degrees) else continue
+    expect Shot { heading, push: 100, height: 2400 }.direction().x >= 0.0
+  }
+}
+
+test "no roots reach the sea, an edge or another cactus's roots" {
+  world = all[each(0..all.size)].world()
+  for cell in grid.all_cells() {
+    most = if world.terrain.is_outlet(cell) { 0 } else { 1 }
+    expect world.cactuses.count(cactus => cactus.has_roots_in(cell)) <= most
+  }
+}
+
+test "each level has two clouds to spare, and its own title to save its stars under" {
+  level = all[each(0..all.size)]
+  expect level.world().cloud_count == level.solution.size + 2
+  expect all.count(other => other.title == level.title) == 1
 }
 
 test "every flight comes to an end, across the range of the controls" {
