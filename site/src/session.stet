@@ -40,6 +40,9 @@ pub live next_level: Int? = if @level_index + 1 < levels.all.size {
   progress.first_unfinished()
 }
 
+// A win is recorded under the level that's open, so the game has to be that level's.
+tested claim @world.cactuses == @level.cactuses
+
 pub fn open_level(index: Int) {
   if index == @level_index { return }
   @level_index = index

@@ -67,3 +67,19 @@ test "flooding the second cactus loses the level, though the first is still dry"
   expect message(tab) == "That was too much for Elio. Take the cloud back, or start over."
   expect tab.is_disabled("Send the cloud")
 }
+
+test "starting over goes back to the first cloud's aim, on ground that's dry again" {
+  set_time_limit(120s)
+  tab = open_game()
+  player.play(tab, wasted)
+  player.play(tab, straight)
+  tab.click("Start over")
+  expect readings(tab) == ["150°", "100%", "2,400 m"]
+  expect tab.texts(css(".ledger dd")) == ["0", "0", "0", "0", "0"]
+}
+
+test "random play doesn't break the page, or mix up its levels" {
+  set_time_limit(240s)
+  tab = open_game()
+  tab.run_random_steps(40)
+}
