@@ -21,26 +21,41 @@ You can take a cloud back for free. Fewer clouds earn more stars, and the browse
 - A cloud holds 1,000 units, and each meter that the ground lifts it condenses one. That stands for the cooling: there's no separate temperature. Condensed water takes a moment to fall, so it can blow over a crest.
 - Each cell of ground below 900 m soaks up one unit, and stays damp for later clouds. Higher ground is bare rock. Water that's "absorbed" is in that ground or in a cactus.
 - Water that reaches the sea or an edge is off the map, and so is whatever a cloud carries over an edge.
-- A cactus drinks all that reaches its roots, and keeps it. A level is judged only when the water has stopped.
+- A cactus drinks all that reaches its roots, and keeps it. If two shared a cell, the first would drink from it. A level is judged only when the water has stopped.
 - Each level gives two more clouds than its known solution needs. Using that solution costs no stars.
 
 ## The rules that it keeps
 
-These are proved for any terrain and any shot, by the claims in site/src/rules.
+### Proved
 
-- **No water is made or lost.** The units in the cloud, on the ground, soaked in, drunk and off the map are never negative, and always add up to what was sent.
-- **Runoff goes downhill.** After each tick, every drop on the ground has come from a higher cell beside it that had water, or has just fallen under the cloud, or lies where no neighbor is lower.
-- **A cactus flowers exactly when its total is from its thirst to its limit.** As the water runs, that total never falls, and gains no more than lay over its roots.
-- **A level is won exactly when** every cactus flowers, with no cloud in the air and no water on the ground.
-- **Passing over the ground condenses water only by lifting the cloud,** at one unit for each meter, and leaves the cloud clear of that ground.
+These hold for any terrain and any shot. Those about a tick are claimed of `Game.tick`, which is the step that the page takes.
 
-These are only tested.
+- **No water is made or lost.** The units in the cloud, on the ground, soaked in, drunk and off the map are never negative, and always add up to what was sent. Each of the ledger's figures counts its own place.
+- **Each drop meets the right fate at each tick.** It's drunk if it's over roots, which reach a cactus's cell and the eight around it. Otherwise it leaves the map if it's on the sea or an edge. Otherwise a dry cell below 900 m takes one unit, and stays damp. Nothing else takes water from the ground.
+- **Runoff goes downhill.** Each of the other drops moves from its own cell to the neighbor that's most steeply below it, or stays if no neighbor is lower. The only new drops are that tick's rain, on the cell under the cloud or one beside it.
+- **A cactus flowers exactly when its total is from its thirst to its limit.** At each tick, that total grows by just what its roots drank.
+- **A level is judged only when there's no cloud in the air and no water on the ground.** Then it's flooded if any cactus is over its limit, and won if they all flower. Otherwise another cloud can be sent, exactly when there's one left.
+- **A cloud condenses water only when the ground under it lifts it,** at one unit for each meter until it has none left to condense. It stays clear of that ground, and loses water only as rain or by crossing an edge.
+- **Taking a cloud back restores the whole game and the aim,** however long the cloud has flown. Starting over goes back to before the first cloud, with no water anywhere. The last flight's track stays on the map on purpose.
+- **Only a win is saved,** whatever the player does. Recording it keeps the fewer of its clouds and that level's best, and leaves the other levels alone, so it never costs a star. A win earns three stars, less one for each cloud over par, and at least one.
 
-- Which of its fates a drop meets: that roots do drink and how far they reach, that dry ground takes one unit, and that the sea and the edges take the rest.
-- The cloud's path on the wind, that it's given the height of the right ground, and that the forecast matches the flight.
-- That each level can be won and has no hollow that would trap water, and that a spread of shots all come to an end.
-- That the colored catchments agree with where water runs, at a sample of places.
-- All that the page shows and does: its figures, its drawing at chosen pixels, the controls and the saved stars.
+### Where the proofs stop
+
+- They cover calls that return. They don't show that a flight ends, or that nothing panics. Indexes and number ranges that the compiler can't prove are checked at run time.
+- No claim says what's drawn, or how often the page ticks.
+- The claims and the code share three formulas, which are only tested: the cloud's step on the wind, which cell a position is over, and how a diagonal slope compares with a straight one. They also share the cloud's 1,000 units and its 100 m of clearance.
+- The stars' rules are proved of the results in memory. Passing those to and from the browser's storage is only tested, and so is filing a win under the right level. A browser has no lock on that storage, so one of two wins that different tabs save within a few milliseconds may be lost.
+- "Only a win is saved" is claimed in app.stet, and relies on Stet's experimental model of a page.
+
+### Only tested
+
+- How fast a cloud sinks and its rain falls, that the rain is scattered evenly, and that the forecast matches the flight.
+- That each level can be won, and has two clouds to spare.
+- That flights end. No level has a hollow that would trap water, every wind and heading carries a cloud east, and a spread of shots all finish.
+- That no level has roots on the sea, on an edge or shared between cactuses.
+- That every cell is given to the catchment that it drains to. Real rain is tried at a sample of places.
+- That a win does get saved, that two tabs keep each other's results, and that an earlier visit's save still loads.
+- All that the page shows and does: its figures, its drawing at chosen pixels, its pace, and that each control does its job.
 
 ## The code
 
@@ -48,10 +63,10 @@ Everything is in site/src.
 
 | Where | What |
 |-|-|
-| rules/ | The terrain, the cloud, the runoff and the game, with their claims |
+| rules/ | The terrain, the cloud, the runoff, the game and taking a cloud back, with their claims |
 | land/, levels.stet | The six landscapes, and how each is raised and eroded |
 | picture/ | Drawing on the canvas |
-| session.stet, progress.stet | The state of play, and the saved stars |
+| session.stet, progress.stet | The state of play, and the saved stars with their claims |
 | app.stet, views/ | The page |
 
 The page uses Stet's look, icons, tabs, dialog and shortcuts. It leaves out extra/data_table, since the water ledger is the legend of a bar, with five fixed figures and nothing to sort. It leaves out toasts, since a cloud's result has to stay in view while the next is aimed, and tooltips, since the controls have visible labels.
