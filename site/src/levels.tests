@@ -103,3 +103,11 @@ test "every cell is surveyed as belonging to the cactus that its steepest way do
 }
 
 expect [1, 2, 3, 4].map(clouds => crosswind.stars(clouds)) == [3, 3, 2, 1]
+
+// This shot's 36th step goes from column 47 to column 49, and the crest between them is 2,465 m.
+test "a fast cloud has to climb the crest that it crosses between two ticks" {
+  set_time_limit(120s)
+  route = long_wash.world().forecast(Shot { heading: 110, push: 60, height: 1600 }, 70.0)
+  expect (route[34].below().column, route[35].below().column) == (47, 49)
+  expect route[35].altitude == 2565
+}
