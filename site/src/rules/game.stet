@@ -3,7 +3,7 @@ import ./cactus { Cactus, Stage }
 import ./cloud { Cloud, Shot, Wind, clearance, full_load }
 import ./grid { Cell, Vector }
 import ./ground { Ground, has_fallen, has_had_one_turn, is_downhill }
-import ./terrain { Terrain }
+import ./terrain { Terrain, has_gap }
 
 // Everything that stays the same during a game.
 pub data World {
@@ -155,6 +155,12 @@ pub fn Game.tick(edit self) -> Waypoint? {
     (some(before), some(waypoint)) => has_flown(@world, before, waypoint, @cloud)
     (some(before), none) => before.next_position(@world.wind).cell() is none and @cloud is none
     (none, _) => result is none and @cloud is none
+  }
+
+  // However fast it goes, a cloud can't get past a ridge without rising over it.
+  claim if (old @cloud)?.position.cell() is some(from) and result is some(waypoint) {
+    waypoint.position.cell() is some(to)
+      and has_gap(@world.terrain.value, from, to, waypoint.altitude - clearance)
   }
 
   @ground.flow(@world.terrain.value, @world.cactuses)

@@ -1,5 +1,5 @@
 // The shape of the land, and the way that water runs over it.
-import ./grid { Cell, cell_count }
+import ./grid { Cell, Column, Row, cell_count }
 
 // Ground this high is bare rock, which soaks up nothing.
 pub const rock_line = 900
@@ -65,3 +65,29 @@ pub fn Terrain.downhill(self, from: Cell) -> Cell? {
 
   best
 }
+
+// Each column and each row on the way between two cells has ground there that's no higher than
+// `meters`. So no ridge higher than that runs across the way.
+pub spec fn has_gap(terrain: Terrain, from: Cell, to: Cell, meters: Int) -> Bool {
+  (every column: Column {
+    if column != from.column and is_within(column, from.column, to.column) {
+      any cell: Cell {
+        cell.column == column and is_on_way(cell, from, to) and terrain.height(cell) <= meters
+      }
+    }
+  })
+    and (every row: Row {
+      if row != from.row and is_within(row, from.row, to.row) {
+        any cell: Cell {
+          cell.row == row and is_on_way(cell, from, to) and terrain.height(cell) <= meters
+        }
+      }
+    })
+}
+
+// The cell is in the rectangle that has the other two at its corners.
+spec fn is_on_way(cell: Cell, from: Cell, to: Cell) -> Bool {
+  is_within(cell.column, from.column, to.column) and is_within(cell.row, from.row, to.row)
+}
+
+spec fn is_within(number: Int, a: Int, b: Int) -> Bool { min(a, b) <= number <= max(a, b) }
