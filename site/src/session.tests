@@ -14,13 +14,13 @@ test "taking back a flood restores the water and the aim from before it" {
   tab = open_game()
   expect tab.is_disabled("Take back") and tab.is_disabled("Start over")
   player.play(tab, straight)
-  expect message(tab) == "Alma drank 226 from that cloud."
+  expect message(tab) == "Alma drank 227 from that cloud."
   player.play(tab, downpour)
   expect message(tab) == "That was too much for Alma. Take the cloud back, or start over."
   expect tab.is_disabled("Send the cloud")
 
   tab.click("Take back")
-  expect standing(tab) == ["2 of 3 left", "226", "1,000 sent"]
+  expect standing(tab) == ["2 of 3 left", "227", "1,000 sent"]
   expect readings(tab) == ["58°", "20%", "1,500 m"]
   tab.click("Take back")
   expect standing(tab) == ["3 of 3 left", "0", "0 sent"]
@@ -48,7 +48,7 @@ test "a cloud that's taken back in the middle of a storm leaves no water behind"
   wait(2s)
   expect standing(tab) == ["3 of 3 left", "0", "0 sent"]
   player.play(tab, straight)
-  expect standing(tab) == ["2 of 3 left", "226", "1,000 sent"]
+  expect standing(tab) == ["2 of 3 left", "227", "1,000 sent"]
 }
 
 test "a double click sends one cloud" {
@@ -63,7 +63,7 @@ test "flooding the second cactus loses the level, though the first is still dry"
   tab = open_game()
   player.open_level(tab, 4)
   player.play(tab, Shot { heading: 120, push: 100, height: 1400 })
-  expect standing(tab) == ["3 of 4 left", "0", "257", "1,000 sent"]
+  expect standing(tab) == ["3 of 4 left", "0", "229", "1,000 sent"]
   expect message(tab) == "That was too much for Elio. Take the cloud back, or start over."
   expect tab.is_disabled("Send the cloud")
 }

@@ -18,7 +18,7 @@ fn replayed(world: World, flights: [Flight]) -> Game {
 
 test "a game is always as if the clouds that were taken back had never been sent" (steps: Steps) {
   set_time_limit(120s)
-  world = trough(500, 548)
+  world = trough(500, 552)
   var shot = Shot { heading: 90, push: 50, height: 1000 }
   var played = Attempt(world, shot), flights = List<Flight>()
 

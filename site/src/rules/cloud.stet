@@ -87,7 +87,7 @@ pub fn Cloud.pass_over(edit self, ground: Elevation) {
   claim @water() == old @water()
   claim @droplets - old @droplets == min(lift, old @vapor)
 
-  // A cloud never flies through a mountain, and nothing but the ground raises it.
+  // A cloud ends up clear of this ground, and nothing else raises it.
   claim ground + clearance <= @altitude <= old @altitude + lift
 
   before = @altitude

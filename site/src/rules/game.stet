@@ -165,13 +165,14 @@ pub fn Game.tick(edit self) -> Waypoint? {
 
   @ground.flow(@world.terrain.value, @world.cactuses)
   var drifting = try @cloud.take()
+  behind = drifting.position.cell() else panic("a cloud is always over the map")
   drifting.drift(@world.wind)
   below = drifting.position.cell() else {
     @blown_away += drifting.water()
     return none
   }
 
-  drifting.pass_over(@world.terrain.height(below))
+  drifting.pass_over(@world.terrain.crest(behind, below))
   rain = drifting.shed()
   @ground.catch_rain(below, rain, drifting.water())
   waypoint = Waypoint { position: drifting.position, altitude: drifting.altitude, rain }
@@ -179,11 +180,12 @@ pub fn Game.tick(edit self) -> Waypoint? {
   waypoint
 }
 
-// A cloud has moved on to a waypoint, clear of the ground there. It has condensed a unit for each
-// meter that this lifted it, and has lost only the rain.
+// A cloud has moved on to a waypoint, clear of the ground on the way. It has condensed a unit for
+// each meter that this lifted it, and has lost only the rain.
 spec fn has_flown(world: World, before: Cloud, waypoint: Waypoint, after: Cloud?) -> Bool {
+  behind = before.position.cell() else return false
   below = waypoint.position.cell() else return false
-  lowest = world.terrain.height(below) + clearance
+  lowest = world.terrain.crest(behind, below) + clearance
   condensed = min(max(lowest - before.altitude, 0), before.vapor)
   identical(waypoint.position, before.next_position(world.wind))
     and lowest <= waypoint.altitude <= max(lowest, before.altitude)

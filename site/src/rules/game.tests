@@ -13,16 +13,16 @@ fn played(world: World, shots: [Shot]) -> Game {
   game
 }
 
-// The cloud's first tick takes it to column 11, which lifts it from 1000 m to 1288 m, for 288
-// units. Fourteen drops of the first shower land on the lip of the cliff, and run back to the sea.
+// The cloud's first tick takes it over the lip of the cliff, which lifts it from 1000 m to 1290 m,
+// for 290 units. Fourteen drops of the first shower land on that lip, and run back to the sea.
 test "rain on a far mountain runs to the cactus, and the rest blows away" {
   game = played(trough(270, 290), [low])
   expect game.ledger()
-    == Ledger { in_cloud: 0, on_ground: 0, in_sand: 0, in_cactuses: 274, off_map: 14 + 712 }
+    == Ledger { in_cloud: 0, on_ground: 0, in_sand: 0, in_cactuses: 276, off_map: 14 + 710 }
   expect game.phase() == :won
 }
 
-// Of the 288 units that the first tick condenses, a seventh falls at once.
+// Of the 290 units that the first tick condenses, a seventh falls at once.
 test "the ledger tells the water in the cloud from the rain on the ground" {
   var game = Game(trough(270, 290))
   game.send(low)
@@ -39,14 +39,14 @@ test "runoff moves one cell at each tick" {
   for _ in 0..40 { _ = game.tick() }
   columns = game.ground.drops.map(drop => Int(drop.at.column))
   _ = game.tick()
-  expect columns.size == 274
+  expect columns.size == 276
   expect game.ground.drops.map(drop => drop.at.column - 1) == columns
 }
 
 test "a cactus adds up the water from every cloud" {
-  expect played(trough(500, 548), [low]).phase() == :aiming
-  expect played(trough(500, 548), [low, low]).phase() == :won
-  expect played(trough(500, 547), [low, low]).phase() == :flooded
+  expect played(trough(500, 552), [low]).phase() == :aiming
+  expect played(trough(500, 552), [low, low]).phase() == :won
+  expect played(trough(500, 551), [low, low]).phase() == :flooded
 }
 
 test "high clouds sail over, until there are none left" {

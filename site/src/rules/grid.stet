@@ -64,6 +64,11 @@ pub fn Cell.neighbors(self) -> List<Cell> {
   found
 }
 
+// The neighbor that's on the way to another cell. It's a diagonal one until the two are in line.
+pub fn Cell.step_toward(self, to: Cell) -> Cell {
+  Cell { column: @column + (to.column - @column).sign(), row: @row + (to.row - @row).sign() }
+}
+
 pub fn Vector.length(self) -> F64 { (@x * @x + @y * @y).sqrt() }
 
 // The direction in whole degrees, where north is 0 and east is 90. Those west of north are

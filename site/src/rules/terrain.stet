@@ -66,6 +66,28 @@ pub fn Terrain.downhill(self, from: Cell) -> Cell? {
   best
 }
 
+// The highest ground that's crossed in going from one cell to another, a neighbor at a time.
+pub fn Terrain.crest(self, from: Cell, to: Cell) -> Elevation {
+  claim terminates
+  claim result >= @height(to) and has_gap(self, from, to, result)
+
+  // It's the height of some ground on the way, and not of the cell that's left behind.
+  claim any cell: Cell {
+    is_on_way(cell, from, to) and (cell != from or from == to) and @height(cell) == result
+  }
+
+  var cell = from, highest = @height(to)
+  while cell != to {
+    invariant is_on_way(cell, from, to) and has_gap(self, from, cell, highest)
+    decreases (to.column - cell.column).abs() + (to.row - cell.row).abs()
+
+    cell = cell.step_toward(to)
+    highest = max(highest, @height(cell))
+  }
+
+  highest
+}
+
 // Each column and each row on the way between two cells has ground there that's no higher than
 // `meters`. So no ridge higher than that runs across the way.
 pub spec fn has_gap(terrain: Terrain, from: Cell, to: Cell, meters: Int) -> Bool {

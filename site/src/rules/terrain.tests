@@ -39,3 +39,10 @@ test "the land begins at 1 m, and bare rock at 900 m" {
   expect terrains.map(terrain => terrain.is_outlet(middle)) == [true, false, false, false, false]
   expect terrains.map(terrain => terrain.is_rock(middle)) == [false, false, false, true, true]
 }
+
+test "the crest of a step is the highest ground that it crosses, and not what's behind or beside it" {
+  terrain = plain_with([(10, 10, 900), (11, 10, 300), (11, 11, 200), (11, 9, 800), (13, 10, 700)])
+  ends = [Cell { column: 12, row: 10 }, Cell { column: 12, row: 12 }, Cell { column: 7, row: 10 }]
+  expect ends.map(to => terrain.crest(middle, to)) == [300, 200, 100]
+  expect terrain.crest(middle, middle) == 900
+}

@@ -28,11 +28,11 @@ test "a cactus waits, swells and then flowers" {
   tab = open_game()
   expect gauge(tab) == ["waiting", "0 of 300–600"]
   play(tab, straight)
-  expect gauge(tab) == ["needs 74 more", "226 of 300–600"]
+  expect gauge(tab) == ["needs 73 more", "227 of 300–600"]
   expect not has_flower(tab)
 
   (track, window) = (tab.bounding_box(css(".track")), tab.bounding_box(css(".window")))
-  expect tab.bounding_box(css(".fill")).width.is_near(track.width * 226.0 / 750.0, 1.0)
+  expect tab.bounding_box(css(".fill")).width.is_near(track.width * 227.0 / 750.0, 1.0)
   expect (window.x - track.x).is_near(track.width * 0.4, 1.0)
   expect window.width.is_near(track.width * 0.4, 1.0)
 

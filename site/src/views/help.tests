@@ -26,11 +26,11 @@ test "the keys do what the help says, even once the focused button is disabled" 
   tab.click("Send the cloud")
   tab.press("s")
   tab.press("f")
-  expect message(tab) == "Alma drank 226 from that cloud."
+  expect message(tab) == "Alma drank 227 from that cloud."
   tab.press_in("Height", "s")
   expect tab.is_visible("2,000 sent")
   tab.press("z")
-  expect tab.is_visible("1,000 sent") and message(tab) == "Alma drank 226 from that cloud."
+  expect tab.is_visible("1,000 sent") and message(tab) == "Alma drank 227 from that cloud."
   tab.press("s")
   tab.press("r")
   expect tab.is_visible("0 sent")
