@@ -37,7 +37,7 @@ These hold for any terrain and any shot. Those about a tick are claimed of `Game
 - **A level is judged only when there's no cloud in the air and no water on the ground.** Then it's flooded if any cactus is over its limit, and won if they all flower. Otherwise another cloud can be sent, exactly when there's one left.
 - **A cloud condenses water only when the ground under it lifts it,** at one unit for each meter until it has none left to condense. It loses water only as rain or by crossing an edge. However fast it goes, it ends each step above the ground that it has crossed, so it can't get through a ridge.
 - **Taking a cloud back restores the whole game and the aim,** however long the cloud has flown. Starting over goes back to before the first cloud, with no water anywhere. The last flight's track stays on the map on purpose.
-- **Only a win is saved,** whatever the player does. Recording it keeps the fewer of its clouds and that level's best, and leaves the other levels alone, so it never costs a star. A win earns three stars, less one for each cloud over par, and at least one.
+- **Only a win is saved,** whatever the player does. Recording it goes by the level that it was played on. That keeps the fewer of its clouds and that level's best, and leaves the other levels alone, so it never costs a star. A win earns three stars, less one for each cloud over par, and at least one.
 
 ### Where the proofs stop
 
@@ -45,7 +45,7 @@ These hold for any terrain and any shot. Those about a tick are claimed of `Game
 - A step is followed from cell to cell, so a cloud may clip the corner of a cell beside its way. The step that takes it off the map isn't followed.
 - No claim says what's drawn, or how often the page ticks.
 - The claims and the code share three formulas, which are only tested: the cloud's step on the wind, which cell a position is over, and how a diagonal slope compares with a straight one. They also share the cloud's 1,000 units and its 100 m of clearance.
-- The stars' rules are proved of the results in memory. Passing those to and from the browser's storage is only tested, and so is filing a win under the right level. A browser has no lock on that storage, so one of two wins that different tabs save within a few milliseconds may be lost.
+- The stars' rules are proved of the results in memory. Passing those to and from the browser's storage is only tested. A browser has no lock on that storage, so one of two wins that different tabs save within a few milliseconds may be lost.
 - "Only a win is saved" is claimed in app.stet, and relies on Stet's experimental model of a page.
 
 ### Only tested
@@ -56,6 +56,7 @@ These hold for any terrain and any shot. Those about a tick are claimed of `Game
 - That no level has roots on the sea, on an edge or shared between cactuses.
 - That every cell is given to the catchment that it drains to. Real rain is tried at a sample of places.
 - That a win does get saved, that two tabs keep each other's results, and that an earlier visit's save still loads.
+- That no two levels share a title, and that the game on the page is the open level's.
 - All that the page shows and does: its figures, its drawing at chosen pixels, its pace, and that each control does its job.
 
 ## The code

@@ -13,7 +13,7 @@ import ./views/side_view { SideView }
 import ./progress
 
 // Whatever the player does, nothing is saved except the result of a game that has been won.
-claim before progress.record_win(_, played) { played.phase() == :won }
+claim before progress.record_win(played) { played.phase() == :won }
 claim never uses Storage.set except [progress.record_win]
 
 type Overlay = help | solution

@@ -20,7 +20,10 @@ pub data Level {
 }
 
 pub fn Level.world(self) -> World {
+  claim result.title == @title and result.cactuses == @cactuses
+
   World {
+    title: @title,
     terrain: Frozen.of(@landform.build()),
     wind: @wind,
     start: xy(start_column, @start_row),

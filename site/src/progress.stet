@@ -17,7 +17,8 @@ spec fn is_no_worse(before: Results, after: Results) -> Bool {
 }
 
 // Keeps a game's result, if it's a win and the level's best so far.
-fn Results.record(edit self, title: Str, played: Game) {
+fn Results.record(edit self, played: Game) {
+  spec title = played.world.title
   spec best = (old @fewest_clouds).get(title) else played.sent
   claim if played.phase() == :won {
     @fewest_clouds.get(title) == min(best, played.sent)
@@ -33,7 +34,8 @@ fn Results.record(edit self, title: Str, played: Game) {
   claim every level: Level { @stars(level) >= (old self).stars(level) }
 
   if played.phase() != :won { return }
-  @fewest_clouds[title] = min(played.sent, @fewest_clouds.get(title) else played.sent)
+  edit fewest = @fewest_clouds.get_or_insert(played.world.title, played.sent)
+  fewest = min(fewest, played.sent)
 }
 
 fn Results.stars(self, level: Level) -> Int {
@@ -46,7 +48,7 @@ fn Results.stars(self, level: Level) -> Int {
 
 live results = storage.slot("results", Results {})
 
-pub fn record_win(level: Level, won: Game) { @results.change(it => it.record(level.title, won)) }
+pub fn record_win(won: Game) { @results.change(it => it.record(won)) }
 
 pub fn stars(level: Level) -> Int { @results.value.stars(level) }
 

@@ -40,8 +40,8 @@ pub live next_level: Int? = if @level_index + 1 < levels.all.size {
   progress.first_unfinished()
 }
 
-// A win is recorded under the level that's open, so the game has to be that level's.
-tested claim @world.cactuses == @level.cactuses
+// The page shows the open level's title and par beside the game, so the two have to agree.
+tested claim @world.title == @level.title and @world.cactuses == @level.cactuses
 
 pub fn open_level(index: Int) {
   if index == @level_index { return }
@@ -87,5 +87,5 @@ task play {
 
 fn tick() {
   if @current.tick() is some(waypoint) { @trail.push(waypoint) }
-  if @game.phase() == :won { progress.record_win(@level, @game) }
+  if @game.phase() == :won { progress.record_win(@game) }
 }

@@ -7,6 +7,8 @@ import ./terrain { Terrain, has_gap }
 
 // Everything that stays the same during a game.
 pub data World {
+  // A win here is saved under this name.
+  title: Text,
   terrain: Frozen<Terrain>,
   wind: Wind,
   start: Vector,

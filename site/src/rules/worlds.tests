@@ -13,6 +13,7 @@ pub fn trough(thirst: Int, limit: Int) -> World {
   })
 
   World {
+    title: "The Trough",
     terrain: Frozen.of(terrain),
     wind: Wind { coast: Vector { x: 1.0 }, inland: Vector { x: 1.0 } },
     start: Vector { x: 9.0, y: 30.0 },
