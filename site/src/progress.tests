@@ -141,3 +141,26 @@ test "a win still counts for this visit when the browser can't save it" {
   expect tab.texts(css(".banner h2")) == ["Three Passes"]
   expect first_level_stars(tab) == "★★★"
 }
+
+// The other tab read the results just before this one's win, so it saves them without that.
+test "a win outlasts another tab's save at the same moment" {
+  set_time_limit(120s)
+  tab = open_game()
+  play(tab, levels.all[0].solution[0])
+  tab.store(:local, "results", `{"fewest_clouds": {"Monsoon": 2}}`)
+  tab.reload()
+  expect all_stars(tab) == [3, 0, 0, 0, 0, 3]
+}
+
+test "wins are saved again once there's room, even if another tab has saved meanwhile" {
+  set_time_limit(120s)
+  tab = open_game()
+  tab.set_storage_full(true)
+  play(tab, levels.all[0].solution[0])
+  tab.set_storage_full(false)
+  tab.store(:local, "results", `{"fewest_clouds": {"Monsoon": 2}}`)
+  tab.click("Next landscape")
+  play(tab, levels.all[1].solution[0])
+  tab.reload()
+  expect all_stars(tab) == [3, 3, 0, 0, 0, 3]
+}
