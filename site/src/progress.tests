@@ -164,3 +164,34 @@ test "wins are saved again once there's room, even if another tab has saved mean
   tab.reload()
   expect all_stars(tab) == [3, 3, 0, 0, 0, 3]
 }
+
+// What can happen to the storage between two wins. A stale save leaves out this tab's results, and
+// an unheard one is missed, as it is by a tab that's frozen.
+type Upset = room_returns | save | stale_save | unheard_stale_save
+
+// Another tab saves a win of Monsoon, on top of what's stored or of nothing.
+fn upset(tab: BrowserTab, kind: Upset) {
+  if kind == :room_returns { return }
+  found = if kind == :save { tab.stored(:local, "results") } else { none }
+  var theirs = found.map(text => json.decode<Results>(text)) else Results {}
+  theirs.fewest_clouds["Monsoon"] = 2
+  tab.store(:local, "results", json.encode(theirs), is_heard: kind != :unheard_stale_save)
+}
+
+test "whatever befalls the storage, no star leaves the screen, and the next win saves them all" {
+  set_time_limit(240s)
+  (was_full, kind) = (each(false, true), each(Upset.all))
+  tab = open_game()
+  tab.set_storage_full(was_full)
+  play(tab, levels.all[0].solution[0])
+  tab.set_storage_full(false)
+  upset(tab, kind)
+  expect first_level_stars(tab) == "★★★"
+
+  // This win is worse than the first, so it can't stand in for it.
+  tab.click("Start over")
+  for _ in 0..2 { play(tab, straight) }
+  saved = json.decode<Results>(tab.stored(:local, "results") else "nothing")
+  expect saved.fewest_clouds.get("First Rain") == 1
+  expect saved.fewest_clouds.has("Monsoon") == (kind != :room_returns)
+}
