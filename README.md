@@ -45,7 +45,7 @@ These hold for any terrain and any shot. Those about a tick are claimed of `Game
 - A step is followed from cell to cell, so a cloud may clip the corner of a cell beside its way. The step that takes it off the map isn't followed.
 - No claim says what's drawn, or how often the page ticks.
 - The claims and the code share three formulas, which are only tested: the cloud's step on the wind, which cell a position is over, and how a diagonal slope compares with a straight one. They also share the cloud's 1,000 units and its 100 m of clearance.
-- The stars' rules are proved of the results in memory. Passing those to and from the browser's storage is only tested. A browser has no lock on that storage, so one of two wins that different tabs save within a few milliseconds may be lost.
+- The stars' rules are proved of the results in memory. Passing those to and from the browser's storage is only tested. A browser has no lock on that storage, so a tab puts back any of its wins that another saves over, for as long as it's open. A win that couldn't be saved is tried again at the next win. A browser that's killed can forget its last minute of saves.
 - "Only a win is saved" is claimed in app.stet, and relies on Stet's experimental model of a page.
 
 ### Only tested
@@ -55,7 +55,7 @@ These hold for any terrain and any shot. Those about a tick are claimed of `Game
 - That flights end. No level has a hollow that would trap water, every wind and heading carries a cloud east, and a spread of shots all finish.
 - That no level has roots on the sea, on an edge or shared between cactuses.
 - That every cell is given to the catchment that it drains to. Real rain is tried at a sample of places.
-- That a win does get saved, that two tabs keep each other's results, and that an earlier visit's save still loads.
+- That a win does get saved, that two tabs keep each other's results, even if they save at once or storage was full, and that an earlier visit's save still loads.
 - That no two levels share a title, and that the game on the page is the open level's.
 - All that the page shows and does: its figures, its drawing at chosen pixels, its pace, and that each control does its job.
 

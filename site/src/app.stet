@@ -14,7 +14,7 @@ import ./progress
 
 // Whatever the player does, nothing is saved except the result of a game that has been won.
 claim before progress.record_win(played) { played.phase() == :won }
-claim never uses Storage.set except [progress.record_win]
+claim never uses Storage.set except [progress.save_wins]
 
 type Overlay = help | solution
 

@@ -4,6 +4,8 @@ import storage
 import ./levels { Level }
 import ./rules/game { Game }
 
+const storage_key = "results"
+
 // The fewest clouds that each level has been won with, by its title.
 type Results { fewest_clouds: Map<Text, Int> = Map() }
   claim every method { is_no_worse(old self, self) }
@@ -46,9 +48,34 @@ fn Results.stars(self, level: Level) -> Int {
   level.stars(clouds)
 }
 
-live results = storage.slot("results", Results {})
+fn Results.record_all(edit self, games: [Game]) {
+  for played in games { @record(played) }
+}
 
-pub fn record_win(won: Game) { @results.change(it => it.record(won)) }
+// A browser has no lock on its storage, so another tab can save over this one's wins. They're kept
+// here too, to be put back.
+var wins = List<Game>()
+live results = storage.slot(storage_key, Results {}, on.outside_change: put_back_lost_wins())
+
+pub fn record_win(won: Game) {
+  @wins.push(won)
+  save_wins()
+}
+
+// This reads the storage itself, since a slot whose save has failed stops following other tabs, and
+// its `change` saves nothing once they've written.
+fn save_wins() {
+  var saved = json.try_decode<Results>(Storage.get(:local, storage_key) else "") else Results {}
+  saved.record_all(@wins)
+  @results.set(saved)
+}
+
+// Text that can't be read may be a newer page's, and the two would keep saving over each other.
+fn put_back_lost_wins() {
+  var whole = copy @results.value
+  whole.record_all(@wins)
+  if whole != @results.value and not @results.is_unreadable { save_wins() }
+}
 
 pub fn stars(level: Level) -> Int { @results.value.stars(level) }
 

@@ -78,7 +78,11 @@ test "a save that can't be read doesn't stop the game" {
   tab.store(:local, "results", "not a record")
   tab.reload()
   play(tab, levels.all[0].solution[0])
-  expect first_level_stars(tab) == "★★★"
+  expect first_level_stars(tab) == "★★★" and tab.stored(:local, "results.unread") == "not a record"
+
+  // Only a win saves over such text.
+  tab.store(:local, "results", "from a newer page")
+  expect tab.stored(:local, "results") == "from a newer page"
 }
 
 test "a flood earns no stars, though the cactus flowered on the way" {
