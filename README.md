@@ -45,8 +45,8 @@ These hold for any terrain and any shot. Those about a tick are claimed of `Game
 - A step is followed from cell to cell, so a cloud may clip the corner of a cell beside its way. The step that takes it off the map isn't followed.
 - No claim says what's drawn, or how often the page ticks.
 - The claims and the code share three formulas, which are only tested: the cloud's step on the wind, which cell a position is over, and how a diagonal slope compares with a straight one. They also share the cloud's 1,000 units and its 100 m of clearance.
-- The stars' rules are proved of the results in memory. Passing those to and from the browser's storage is only tested. A browser has no lock on that storage, so a tab puts back any of its wins that another saves over, for as long as it's open. A win that couldn't be saved is tried again at the next win. A browser that's killed can forget its last minute of saves.
-- "Only a win is saved" is claimed in app.stet, and relies on Stet's experimental model of a page.
+- The stars' rules are proved of the results in memory, and so is that a save keeps all that it has just read. The reading and writing themselves are only tested, and a save that can't be read counts as no stars. A browser has no lock on that storage, so a tab puts back any of its wins that another saves over, for as long as it's open. A win that couldn't be saved is tried again at the next win. A browser that's killed can forget its last minute of saves.
+- The claims about saving rely on Stet's experimental model of a page.
 
 ### Only tested
 

@@ -14,7 +14,8 @@ import ./progress
 
 // Whatever the player does, nothing is saved except the result of a game that has been won.
 claim before progress.record_win(played) { played.phase() == :won }
-claim never uses Storage.set except [progress.save_wins]
+claim never uses Storage.set except [progress.save]
+claim never uses progress.save except [progress.save_wins]
 
 type Overlay = help | solution
 

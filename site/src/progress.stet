@@ -62,13 +62,23 @@ pub fn record_win(won: Game) {
   save_wins()
 }
 
+fn save_wins() {
+  // No save makes a result worse than the one that it found in storage.
+  claim before save(now) { last load returned was and is_no_worse(was, now) }
+
+  var whole = load()
+  whole.record_all(@wins)
+  save(whole)
+}
+
 // This reads the storage itself, since a slot whose save has failed stops following other tabs, and
 // its `change` saves nothing once they've written.
-fn save_wins() {
-  var saved = json.try_decode<Results>(Storage.get(:local, storage_key) else "") else Results {}
-  saved.record_all(@wins)
-  @results.set(saved)
+fn load() -> Results {
+  text = Storage.get(:local, storage_key) else return Results {}
+  json.try_decode<Results>(text) else Results {}
 }
+
+fn save(whole: Results) { @results.set(whole) }
 
 // Text that can't be read may be a newer page's, and the two would keep saving over each other.
 fn put_back_lost_wins() {
