@@ -83,3 +83,11 @@ test "random play doesn't break the page, or mix up its levels" {
   tab = open_game()
   tab.run_random_steps(40)
 }
+
+test "a stray arrow key on the levels doesn't cost a level that's half played" {
+  set_time_limit(120s)
+  tab = open_game()
+  player.open_level(tab, 4)
+  for key in ["s", "f", "right", "left"] { tab.press(key) }
+  expect tab.is_visible("3 of 4 left") and tab.is_enabled("Take back")
+}
