@@ -91,3 +91,40 @@ test "a stray arrow key on the levels doesn't cost a level that's half played" {
   for key in ["s", "f", "right", "left"] { tab.press(key) }
   expect tab.is_visible("3 of 4 left") and tab.is_enabled("Take back")
 }
+
+type Moment = aimed | in_flight | rained | flooded | out_of_clouds
+
+// All that the page shows, and the flights that its side view draws.
+fn everything(tab: BrowserTab) -> (Text, Int, Int) {
+  (tab.screen(), tab.count(css(".flight")), tab.count(css(".rain")))
+}
+
+test "a level that isn't won is just as it was left, whatever is done in another meanwhile" {
+  set_time_limit(240s)
+  tab = open_game()
+  for moment in Moment.all {
+    tab.press("r")
+    match moment {
+      :aimed => player.aim(tab, downpour)
+      :in_flight => {
+        tab.click("Send the cloud")
+        wait(2s)
+      }
+      :rained => player.play(tab, straight)
+      :flooded => for shot in [straight, downpour] { player.play(tab, shot) }
+      :out_of_clouds => for _ in 0..3 { player.play(tab, wasted) }
+    }
+
+    left = everything(tab)
+    player.open_level(tab, 2)
+    tab.press("r")
+    player.play(tab, wasted)
+    wait(1s)
+    player.open_level(tab, 1)
+    expect everything(tab) == left
+
+    // A cloud that was in the air flies on.
+    wait(if moment == :in_flight { 10s } else { 0s })
+    expect tab.is_disabled("Skip ahead")
+  }
+}
