@@ -13,7 +13,7 @@ It's written in Stet, whose pages are experimental. It has only been tried in Ch
 
 Drag on the map or use the sliders to set the heading and the push, choose a height, and send the cloud. The gold dots and the side view forecast its flight as far as the third ridge. Each cactus drinks from the slopes in its own color, and flowers while its total is inside the box on its gauge.
 
-You can take a cloud back for free. Fewer clouds earn more stars, and the browser keeps your best. It doesn't keep a level that's half played. Press `?` for the keys, or choose Solution if you're stuck.
+You can take a cloud back for free. Fewer clouds earn more stars, and the browser keeps your best. A level that's half played waits while you look at another, but isn't kept after a reload. Press `?` for the keys, or choose Solution if you're stuck.
 
 ## Where the brief was silent
 
@@ -56,6 +56,7 @@ These hold for any terrain and any shot. Those about a tick are claimed of `Game
 - That no level has roots on the sea, on an edge or shared between cactuses.
 - That every cell is given to the catchment that it drains to. Real rain is tried at a sample of places.
 - That a win does get saved, that two tabs keep each other's results, even if they save at once or storage was full, and that an earlier visit's save still loads.
+- That a level is as you left it when you come back, unless you had won it.
 - That no two levels share a title, and that the game on the page is the open level's.
 - All that the page shows and does: its figures, its drawing at chosen pixels, its pace, and that each control does its job.
 

@@ -23,6 +23,11 @@ pub var land = Frozen.of(Survey(@game.world))
 // The flight of the latest cloud, as far as it has got.
 pub var trail: List<Waypoint> = []
 
+data Paused { attempt: Attempt, trail: List<Waypoint> = [] }
+
+// The levels that the player left without winning, by their indexes.
+var unfinished = Map<Int, Paused>()
+
 // How far the clock is from one tick to the next, from 0 up to 1.
 pub var between_ticks = 0.0
 
@@ -45,10 +50,17 @@ tested claim @world.title == @level.title and @world.cactuses == @level.cactuses
 
 pub fn open_level(index: Int) {
   if index == @level_index { return }
+  if @phase != :won {
+    @unfinished[@level_index] = Paused { attempt: @current, trail: @trail }
+  }
+
   @level_index = index
-  @current = Attempt(@level.world(), opening_shot)
+  paused = @unfinished.swap_remove(index)
+    else Paused { attempt: Attempt(@level.world(), opening_shot) }
+  @current = paused.attempt
   @land = Frozen.of(Survey(@game.world))
-  @trail = []
+  @trail = paused.trail
+  @between_ticks = 0.0
 }
 
 pub fn aim(wanted: Shot) { @current.aim(wanted) }

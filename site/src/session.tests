@@ -128,3 +128,16 @@ test "a level that isn't won is just as it was left, whatever is done in another
     expect tab.is_disabled("Skip ahead")
   }
 }
+
+test "a level that was won starts afresh, and leaves the focus on the levels" {
+  set_time_limit(120s)
+  tab = open_game()
+  player.play(tab, straight)
+  player.open_level(tab, 2)
+  player.open_level(tab, 1)
+  player.play(tab, straight)
+  tab.click("Next landscape")
+  tab.press_in(css("[role=tab]:nth-child(2)"), "left")
+  expect standing(tab) == ["3 of 3 left", "0", "0 sent"]
+  expect tab.is_focused(css("[role=tab]:first-child"))
+}
