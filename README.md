@@ -6,7 +6,7 @@ It's written in Stet, whose pages are experimental. It has only been tried in Ch
 
     stet run --watch    # serves it at http://127.0.0.1:8080, and needs Node 22.15 or later
     stet prove          # proves the rules
-    stet test           # runs the tests, which need Chromium
+    stet test --scripts # runs the tests, which need Chromium and Python
     stet release        # writes the site to site/dist
 
 ## How to play
@@ -58,11 +58,12 @@ These hold for any terrain and any shot. Those about a tick are claimed of `Game
 - That a win does get saved, that two tabs keep each other's results, even if they save at once or storage was full, and that an earlier visit's save still loads.
 - That a level is as you left it when you come back, unless you had won it.
 - That no two levels share a title, and that the game on the page is the open level's.
+- That the map is painted again after the browser's graphics are reset.
 - All that the page shows and does: its figures, its drawing at chosen pixels, its pace, and that each control does its job.
 
 ## The code
 
-Everything is in site/src.
+Everything is in site/src, but for one script in test/.
 
 | Where | What |
 |-|-|

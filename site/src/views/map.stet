@@ -29,7 +29,7 @@ pub view Landscape() {
       class="land"
       role="img"
       aria-label="The sea, three ridges and the desert"
-      on.mount={scene.draw_land(element)}
+      on.mount={scene.keep_land_drawn(element)}
     ></canvas>
     <canvas class="weather" aria-hidden="true" on.mount={await scene.animate(element)}></canvas>
     for index, cactus in session.world.cactuses key cactus.name {

@@ -17,7 +17,13 @@ const opening_seconds = 0.7
 var flowering_since = Map<Int, F64>()
 var won_since = 0.0
 
-pub fn draw_land(canvas: HTMLCanvasElement) {
+// The browser wipes a canvas if its graphics are reset, as they may be after a sleep.
+pub fn keep_land_drawn(canvas: HTMLCanvasElement) {
+  draw_land(canvas)
+  canvas.on_contextrestored(_ => draw_land(canvas))
+}
+
+fn draw_land(canvas: HTMLCanvasElement) {
   pen = paint.fresh_pen(canvas, 2.0) else return
   relief.draw(pen, session.world.terrain.value, session.land.value)
 }
