@@ -64,3 +64,13 @@ test "a flight leaves white dots, which are blue where it rained" {
     expect weather_at(tab, camera.surface_point(world.terrain.value, route[i].position)).r == red
   }
 }
+
+test "a second finger that brushes the map doesn't spoil a drag" {
+  set_time_limit(120s)
+  tab = open_game()
+  tab.finger_down(css(".map"), 300.0, 300.0)
+  tab.finger_down(css(".map"), 600.0, 400.0, finger: 2)
+  tab.finger_up(finger: 2)
+  tab.finger_move(css(".map"), 100.0, 530.0)
+  expect readings(tab)[0] == "150°"
+}
