@@ -13,17 +13,21 @@ fn aim_at(event: PointerEvent) {
 pub view Landscape() {
   var dragging_pointer: Int? = none
 
+  fn let_go(event: PointerEvent) {
+    if @dragging_pointer == event.id { @dragging_pointer = none }
+  }
+
   <div
     class="map"
     class.aiming={session.is_aiming}
     on.pointerdown={
-      if event.button != 0 { return }
+      if event.button != 0 or (@dragging_pointer is some(id) and id != event.id) { return }
       @dragging_pointer = event.id
       aim_at(event)
     }
     on.pointermove={if @dragging_pointer == event.id { aim_at(event) }}
-    on.pointerup={@dragging_pointer = none}
-    on.pointercancel={@dragging_pointer = none}
+    on.pointerup={let_go(event)}
+    on.pointercancel={let_go(event)}
   >
     <canvas
       class="land"
