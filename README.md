@@ -4,10 +4,16 @@ A puzzle for the browser. Push a cloud from the sea over three ridges, and make 
 
 It's written in Stet, whose pages are experimental. It has only been tried in Chromium.
 
-    stet run --watch    # serves it at http://127.0.0.1:8080, and needs Node 22.15 or later
-    stet prove          # proves the rules
-    stet test --scripts # runs the tests, which need Chromium and Python
-    stet release        # writes the site to site/dist
+    stet run --watch     # serves it at http://127.0.0.1:8080, and needs Node 22.15 or later
+    stet prove           # proves the rules
+    stet test --scripts  # runs the tests, which need Chromium and Python
+    stet release         # writes the site to site/dist
+
+## Questions for the owner
+
+1. **Should a half-played level outlast a reload?** Today it doesn't, which costs the player up to four aims. Saving them would end the rule that only a win is saved.
+2. **Should stars outlast a browser that's killed?** Today a win from its last minute can be lost. Storage that outlasts a crash would mean moving everyone's saved stars.
+3. **Should "Next landscape" skip levels that are already won?** Today it goes in order, so "Every saguaro has flowered!" shows only after winning the sixth. Someone who finishes on another level is sent on to the next.
 
 ## How to play
 
@@ -42,7 +48,7 @@ These hold for any terrain and any shot. Those about a tick are claimed of `Game
 ### Where the proofs stop
 
 - They cover calls that return. They don't show that a flight ends, or that nothing panics. Indexes and number ranges that the compiler can't prove are checked at run time.
-- A step is followed from cell to cell, so a cloud may clip the corner of a cell beside its way. The step that takes it off the map isn't followed.
+- A step is proved to clear some cell in each column and row that it crosses, and to be lifted only by ground between its ends. Which of those cells it takes is only tested, and it may clip the corner of another. The step that takes a cloud off the map isn't followed.
 - No claim says what's drawn, or how often the page ticks.
 - The claims and the code share three formulas, which are only tested: the cloud's step on the wind, which cell a position is over, and how a diagonal slope compares with a straight one. They also share the cloud's 1,000 units and its 100 m of clearance.
 - The stars' rules are proved of the results in memory, and so is that a save keeps all that it has just read. The reading and writing themselves are only tested, and a save that can't be read counts as no stars. A browser has no lock on that storage, so a tab puts back any of its wins that another saves over, for as long as it's open. A win that couldn't be saved is tried again at the next win. A browser that's killed can forget its last minute of saves.
