@@ -49,6 +49,19 @@ fn Results.stars(self, level: Level) -> Int {
 }
 
 fn Results.record_all(edit self, games: [Game]) {
+  // Every win counts, and every result that's new comes from one.
+  claim every played in games {
+    if played.phase() == :won {
+      @fewest_clouds.get(played.world.title) is some(best) and best <= played.sent
+    }
+  }
+
+  claim every title, clouds in @fewest_clouds {
+    (old @fewest_clouds).get(title) == clouds or any played in games {
+      played.phase() == :won and played.world.title == title and played.sent == clouds
+    }
+  }
+
   for played in games { @record(played) }
 }
 
