@@ -9,17 +9,25 @@ It's written in Stet, whose pages are experimental. It has only been tried in Ch
     stet test --scripts  # runs the tests, which need Chromium and Python
     stet release         # writes the site to site/dist
 
-## Questions for the owner
-
-1. **Should a half-played level outlast a reload?** Today it doesn't, which costs the player up to four aims. Saving them would end the rule that only a win is saved.
-2. **Should stars outlast a browser that's killed?** Today a win from its last minute can be lost. Storage that outlasts a crash would mean moving everyone's saved stars.
-3. **Should "Next landscape" skip levels that are already won?** Today it goes in order, so "Every saguaro has flowered!" shows only after winning the sixth. Someone who finishes on another level is sent on to the next.
-
 ## How to play
 
 Drag on the map or use the sliders to set the heading and the push, choose a height, and send the cloud. The gold dots and the side view forecast its flight as far as the third ridge. Each cactus drinks from the slopes in its own color, and flowers while its total is inside the box on its gauge.
 
-You can take a cloud back for free. Fewer clouds earn more stars, and the browser keeps your best. A level that's half played waits while you look at another, but isn't kept after a reload. Press `?` for the keys, or choose Solution if you're stuck.
+You can take a cloud back for free. Fewer clouds earn more stars, and the browser keeps your best. Press `?` for the keys, or choose Solution if you're stuck.
+
+- A level that's half played waits while you look at another, but a reload ends it.
+- A browser that's killed may lose its latest wins.
+- "Next landscape" goes in order, even to a level that's already won.
+
+## The flight log
+
+Each level has a log. A cloud gets one entry when its water has stopped, whether you watched or skipped, and none if you take it back sooner. Entries are numbered from 1 and listed newest first.
+
+- **An entry** gives the aim, which cloud of the game it was, and where its 1,000 units ended: drunk, soaked in, run off the map or carried off in the cloud. For each cactus it gives the rain that landed on its slopes, what it drank and how it then stood. The places add up to 1,000, match what the cloud added to the gauges and the ledger, and never change. No cactus drinks more than landed on its slopes.
+- **A miss** is a cloud that no cactus drank from. Its entry names the larger loss: rain that landed on no cactus's slopes, or water that never fell. A tie goes to the first. If some rain did land on a cactus's slopes, it adds that dry ground took it. The banner says the same while another cloud can be sent.
+- **Entries are kept** through Take back, Start over, a win and a look at another level, but not a reload. Those whose clouds are no longer in the game are marked. A level keeps 20, and makes room by dropping the oldest of those. Numbers aren't reused.
+- **One entry is selected,** by pointer or arrow keys, and a new one selects itself. Its whole track and its rain show on the map and in the side view, beside the gold forecast. The side view colors the ground by whose slopes it is.
+- **"Use this aim"** sets the three sliders, while a cloud can be aimed, and sends nothing. Nothing done in the log changes the water, the clouds left or the stars.
 
 ## Where the brief was silent
 
@@ -29,6 +37,9 @@ You can take a cloud back for free. Fewer clouds earn more stars, and the browse
 - Water that reaches the sea or an edge is off the map, and so is whatever a cloud carries over an edge.
 - A cactus drinks all that reaches its roots, and keeps it. If two shared a cell, the first would drink from it. A level is judged only when the water has stopped.
 - Each level gives two more clouds than its known solution needs. Using that solution costs no stars.
+- A cactus's slopes are its roots and all the ground that drains to them. Each unit of rain counts for the cell that it lands on, which may be beside the one under the cloud.
+- The selected entry also shows once a game is over. It gives way to the live track while water is moving. "Use this aim" leaves the selection alone.
+- The banner speaks of the game's latest cloud, whichever entry is selected.
 
 ## The rules that it keeps
 
