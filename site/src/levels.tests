@@ -3,6 +3,7 @@ import ./picture/survey { Survey }
 import ./rules/cloud { Heading }
 import ./rules/game { Game }
 import ./rules/ground { Ground }
+import ./rules/slopes
 
 // Sends each cloud, and expects it and its runoff to be gone within half a minute of play.
 fn outcome(world: World, shots: [Shot]) -> Game {
@@ -100,6 +101,15 @@ test "every cell is surveyed as belonging to the cactus that its steepest way do
   world = all[each(0..all.size)].world()
   land = Survey(world)
   for cell in grid.all_cells() { expect land.owner(cell) == drinker(world, cell) }
+}
+
+test "the slopes that rain is counted on are the ones that the map colors" {
+  set_time_limit(120s)
+  world = all[each(0..all.size)].world()
+  land = Survey(world)
+  for cell in grid.all_cells() {
+    expect slopes.owner(world.terrain.value, world.cactuses, cell) == land.owner(cell)
+  }
 }
 
 expect [1, 2, 3, 4].map(clouds => crosswind.stars(clouds)) == [3, 3, 2, 1]
