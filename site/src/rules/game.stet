@@ -32,7 +32,7 @@ pub type Game {
   pub readonly sent: Int = 0,
   pub readonly cloud: Cloud? = none,
   pub readonly ground: Ground,
-  blown_away: Int = 0,
+  pub readonly blown_away: Int = 0,
 }
   // Every unit that was sent is in the cloud, has landed, or was carried off the map.
   claim @sent * full_load == (@cloud?.water() else 0) + @ground.total() + @blown_away
