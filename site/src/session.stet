@@ -2,9 +2,8 @@
 import ./levels
 import ./picture/survey { Survey }
 import ./progress
-import ./rules/attempt { Attempt }
 import ./rules/cloud { Shot }
-import ./rules/game { Waypoint }
+import ./rules/visit { Visit }
 
 const milliseconds_per_tick = 50.0
 const opening_shot = Shot { heading: 90, push: 50, height: 1200 }
@@ -14,19 +13,18 @@ const forecast_column = 70.0
 
 pub var level_index: Int = progress.first_unfinished() else 0
 pub live level = levels.all[@level_index]
-var current = Attempt(@level.world(), opening_shot)
-pub live game = @current.game
-pub live shot = @current.shot
-pub live turns = @current.turns
+var current = Visit(@level.world(), opening_shot)
+pub live game = @current.attempt.game
+pub live shot = @current.attempt.shot
+pub live turns = @current.attempt.turns
+pub live log = @current.log
 pub var land = Frozen.of(Survey(@game.world))
 
 // The flight of the latest cloud, as far as it has got.
-pub var trail: List<Waypoint> = []
+pub live trail = @current.flight.track
 
-data Paused { attempt: Attempt, trail: List<Waypoint> = [] }
-
-// The levels that the player left without winning, by their indexes.
-var unfinished = Map<Int, Paused>()
+// The levels that the player has left, by their indexes.
+var waiting = Map<Int, Visit>()
 
 // How far the clock is from one tick to the next, from 0 up to 1.
 pub var between_ticks = 0.0
@@ -50,16 +48,17 @@ tested claim @world.title == @level.title and @world.cactuses == @level.cactuses
 
 pub fn open_level(index: Int) {
   if index == @level_index { return }
-  if @phase != :won {
-    @unfinished[@level_index] = Paused { attempt: @current, trail: @trail }
+
+  // A level that was won starts afresh, and keeps only its log.
+  if @phase == :won {
+    @current.start_over()
+    @current.aim(opening_shot)
   }
 
+  @waiting[@level_index] = @current
   @level_index = index
-  paused = @unfinished.swap_remove(index)
-    else Paused { attempt: Attempt(@level.world(), opening_shot) }
-  @current = paused.attempt
+  @current = @waiting.swap_remove(index) else Visit(@level.world(), opening_shot)
   @land = Frozen.of(Survey(@game.world))
-  @trail = paused.trail
   @between_ticks = 0.0
 }
 
@@ -68,7 +67,6 @@ pub fn aim(wanted: Shot) { @current.aim(wanted) }
 pub fn send() {
   if not @is_aiming { return }
   @current.send()
-  @trail = []
   @between_ticks = 0.0
 }
 
@@ -98,6 +96,6 @@ task play {
 }
 
 fn tick() {
-  if @current.tick() is some(waypoint) { @trail.push(waypoint) }
+  @current.tick()
   if @game.phase() == :won { progress.record_win(@game) }
 }

@@ -1,0 +1,86 @@
+import ../levels
+import ../picture/survey { Survey }
+import ./flight { Report, Share }
+import ./game { Game, Waypoint }
+import ./log { Entry }
+
+type Step = aim(Shot) | send | tick | skip_ahead | take_back | start_over | select(u8)
+type Steps = List<Step> where it.size <= 12
+
+// Flies a cloud with no log, and counts its rain by the colors on the map.
+fn replayed(before: Game, land: Survey, shot: Shot) -> Report {
+  var game = copy before, track = List<Waypoint>(), owners = List<Int?>(), aboard = 1000
+  game.send(shot)
+  while game.is_moving() {
+    waypoint = game.tick() else continue
+    track.push(waypoint)
+    aboard -= waypoint.rain
+    for drop in game.ground.drops {
+      if drop.from == drop.at { owners.push(land.owner(drop.at)) }
+    }
+  }
+
+  Report {
+    shot,
+    cloud: before.sent + 1,
+    track,
+    shares: List.filled_by(game.world.cactuses.size, i => Share {
+      landed: owners.count(owner => owner == some(Int(i))),
+      drunk: game.ground.drunk[i] - before.ground.drunk[i],
+      total: game.ground.drunk[i],
+    }),
+    soaked_in: game.ledger().in_sand - before.ledger().in_sand,
+    ran_off: game.ledger().off_map - before.ledger().off_map - aboard,
+    carried_off: aboard,
+  }
+}
+
+test "the log has an entry for just the clouds whose water stopped" (steps: Steps) {
+  set_time_limit(240s)
+  world = levels.all[5].world()
+  land = Survey(world)
+  var played = Visit(world, Shot { heading: 48, push: 80, height: 1400 })
+  var entries = List<Entry>(), selected: Int? = none, coming: Report? = none
+
+  // Each cloud of the game, with its entry's number once it has one.
+  var clouds = List<Int?>()
+  opening: List<Step> = [:send, :skip_ahead, :aim(Shot { heading: 90, push: 50, height: 1200 })]
+  closing: List<Step> = [:send, :skip_ahead]
+  for step in opening + steps + closing {
+    match step {
+      :aim(wanted) => played.aim(wanted)
+      :send => {
+        if played.attempt.game.phase() == :aiming {
+          coming = replayed(played.attempt.game, land, played.attempt.shot)
+          clouds.push(none)
+        }
+
+        played.send()
+      }
+      :tick | :skip_ahead => for _ in 0..if step == :tick { 40 } else { 600 } { played.tick() }
+      :take_back => {
+        played.take_back()
+        _ = clouds.pop()
+        coming = none
+      }
+      :start_over => {
+        played.start_over()
+        clouds.clear()
+        coming = none
+      }
+      :select(number) => {
+        played.select(number % 4)
+        if 1 <= number % 4 <= entries.size { selected = Int(number % 4) }
+      }
+    }
+
+    if not played.attempt.game.is_moving() and coming.take() is some(report) {
+      entries.push(Entry { number: entries.size + 1, report })
+      selected = entries.size
+      clouds[clouds.size - 1] = selected
+    }
+
+    expect played.log.entries == entries and played.log.selected == selected
+    expect played.log.in_game == clouds.filter_map(number => number)
+  }
+}
