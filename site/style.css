@@ -22,10 +22,10 @@ h1 { margin: 0; font-size: 1.6rem; font-style: italic }
 .aids { display: flex; margin-inline-start: auto }
 main { display: grid; grid-template: minmax(0, 1fr) / minmax(0, 1fr) }
 .level { margin: 0; padding: 0; gap: 0; display: grid; grid-template-columns: minmax(0, 1fr) }
-aside { display: grid; align-content: start; gap: 1.1rem; padding: 1rem; background: var(--dusk) }
+aside { display: grid; align-content: start; gap: 0.8rem 1.2rem; padding: 0.7rem 1rem; background: var(--dusk) }
 aside header { display: flex; justify-content: space-between; align-items: baseline }
 aside small { color: var(--haze); font-size: 0.8rem }
-aside h2 { margin: 0 0 0.4rem; font-size: 1.05rem }
+aside h2 { margin: 0 0 0.2rem; font-size: 1.05rem }
 button:not(.primary, .ghost, [role=tab]) { background: #ffffff14 }
 button:not(.primary, .ghost, [role=tab]):enabled:hover { background: #ffffff28 }
 dialog { background: var(--dusk) }
@@ -39,7 +39,14 @@ dialog { background: var(--dusk) }
 @media (min-width: 56rem) {
   .game { height: 100dvh; min-height: 38rem }
   .level { grid-template: minmax(0, 1fr) auto / minmax(0, 1fr) 20rem }
-  aside { grid-area: 1 / 2 / 3; overflow-y: auto }
+  aside { grid-area: 1 / 2 / 3; grid-template-rows: auto auto auto minmax(12rem, 1fr); overflow-y: auto }
   .stage { container-type: size; display: grid; place-items: end center }
   .table { width: min(100cqw, 100cqh * 12 / 7) }
+}
+
+/* A window this flat has width that the map can't use, so the log gets a column of its own. */
+@media (min-width: 84rem) and (min-aspect-ratio: 2) {
+  .level { grid-template-columns: minmax(0, 1fr) 39rem }
+  aside { grid-template: auto auto 1fr / 1fr 1fr }
+  aside > :last-child { grid-area: 1 / 2 / -1 }
 }

@@ -4,6 +4,7 @@ import ./commands { Action }
 import ./session
 import ./views/banner { Banner }
 import ./views/controls { Controls }
+import ./views/flight_log { Log }
 import ./views/gauges { Gauges }
 import ./views/help { Help, Solution }
 import ./views/ledger { WaterLedger }
@@ -52,7 +53,7 @@ view Page() {
           <div class="table"><Landscape key={session.level_index}/></div>
         </div>
         <SideView/>
-        <aside><Controls/><Gauges/><WaterLedger/></aside>
+        <aside><Controls/><Gauges/><WaterLedger/><Log key={session.level_index}/></aside>
       </tabs.Panel>
     </main>
     if @overlay == :help { <Help on.close={@overlay = none}/> }

@@ -32,5 +32,7 @@ pub fn weather_at(tab: BrowserTab, point: Vector) -> TestColor {
 
 pub fn message(tab: BrowserTab) -> Text { tab.texts(css(".message")).join("") }
 
+pub fn entry_names(tab: BrowserTab) -> List<Text> { tab.texts(css(".entry .name")) }
+
 // Levels are numbered from 1.
 pub fn open_level(tab: BrowserTab, number: Int) { tab.click(css("[role=tab]:nth-child({number})")) }

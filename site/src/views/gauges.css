@@ -1,4 +1,4 @@
-ul { display: grid; gap: 0.7rem; margin: 0; padding: 0 }
+ul { display: grid; gap: 0.5rem; margin: 0; padding: 0 }
 .gauge { display: grid; grid-template-columns: auto 1fr auto; align-items: baseline; gap: 0.3rem 0.5rem }
 strong { color: var(--petals) }
 .condition, .amount { color: var(--haze); font-size: 0.8rem; font-variant-numeric: tabular-nums }

@@ -1,0 +1,72 @@
+// What each cloud that was sent on this level did, with the newest first.
+import ../rules/cactus { Cactus }
+import ../rules/log { Entry }
+import ../session
+
+pub view Log() {
+  // A new entry goes at the top, so bring that into view.
+  task show_newest {
+    restart on session.log.last_number
+
+    await next_draw()
+    Window.scroll("log-entries", 0, 0)
+  }
+
+  <section class="log">
+    <h2>"Flight log"</h2>
+    if session.log.entries.is_empty() {
+      <p class="purpose">
+        "Each cloud that you send is noted here, with where its water went. "
+        "Entries stay when you take a cloud back, so you can compare your tries."
+      </p>
+    }
+    <ol id="log-entries">
+      for entry in session.log.entries.reversed() { <Card entry={entry}/> }
+    </ol>
+  </section>
+}
+
+view Card(entry: Entry) {
+  live is_in_game = session.log.in_game.has(entry.number)
+
+  (report, shot) = (entry.report, entry.report.shot)
+
+  <li class="entry" class.gone={not @is_in_game}>
+    <div class="line">
+      <b class="name">"Entry {entry.number}"</b>
+      <span class="aim">"{shot.heading}° / {shot.push}% / {shot.height.with_commas()} m"</span>
+    </div>
+    <div class="line">
+      <span class="which">
+        if @is_in_game {
+          "Cloud {report.cloud} of this game"
+        } else {
+          "Cloud {report.cloud}, no longer in the game"
+        }
+      </span>
+    </div>
+    <ul>
+      for index, share in report.shares key index {
+        cactus = session.world.cactuses[index]
+        <li class="share cactus-{index}">
+          <strong>{cactus.name}</strong>
+          <span>"{share.landed.with_commas()} on slopes"</span>
+          <span>"drank {share.drunk.with_commas()}"</span>
+          <span class={cactus.stage(share.total).name}>{standing(cactus, share.total)}</span>
+        </li>
+      }
+    </ul>
+    <p class="places">
+      "{report.soaked_in.with_commas()} soaked in, {report.ran_off.with_commas()} ran off, "
+      "{report.carried_off.with_commas()} carried off"
+    </p>
+  </li>
+}
+
+fn standing(cactus: Cactus, total: Int) -> Text {
+  match cactus.stage(total) {
+    :waiting | :swelling => "{(cactus.thirst - total).with_commas()} short"
+    :flowering => "flowering"
+    :flooded => "{(total - cactus.limit).with_commas()} over"
+  }
+}

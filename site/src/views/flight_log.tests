@@ -1,0 +1,112 @@
+import test_tabs { BrowserTab, css, wait }
+import ../player { entry_names, open_game, open_level, play }
+import ../rules/cloud { Shot }
+
+with test_tabs
+
+const straight = Shot { heading: 90, push: 50, height: 1200 }
+const too_high = Shot { heading: 90, push: 50, height: 2400 }
+const to_juana = Shot { heading: 106, push: 40, height: 1500 }
+const to_the_others = Shot { heading: 48, push: 80, height: 1400 }
+
+// All that an entry says, where the top one is at place 1.
+fn entry_at(tab: BrowserTab, place: Int) -> Text {
+  parts = ".name, .aim, .which, .share > *, p"
+  tab.texts(css(".entry:nth-child({place}) :is({parts})")).join(" | ")
+}
+
+test "each cloud gets an entry for its own water, which a later cloud doesn't change" {
+  set_time_limit(120s)
+  tab = open_game()
+  expect tab.has_text(css(".log"), "Each cloud that you send is noted here")
+  play(tab, straight)
+  first = "Entry 1 | 90° / 50% / 1,200 m | Cloud 1 of this game"
+    + " | Alma | 294 on slopes | drank 227 | 73 short | 233 soaked in, 479 ran off, 61 carried off"
+  expect entry_at(tab, 1) == first
+  expect not tab.has_text(css(".log"), "Each cloud that you send is noted here")
+
+  play(tab, straight)
+  expect entry_at(tab, 1)
+    == "Entry 2 | 90° / 50% / 1,200 m | Cloud 2 of this game"
+      + " | Alma | 294 on slopes | drank 288 | flowering | 14 soaked in, 637 ran off, 61 carried off"
+  expect entry_at(tab, 2) == first
+
+  tab.click("Take back")
+  expect tab.texts(css(".gone .name")) == ["Entry 2"]
+  tab.click("Start over")
+  expect tab.texts(css(".gone .name")) == ["Entry 2", "Entry 1"]
+}
+
+test "an entry says how far over or short each cactus was" {
+  set_time_limit(120s)
+  tab = open_game()
+  open_level(tab, 4)
+  play(tab, Shot { heading: 120, push: 100, height: 1400 })
+  expect tab.texts(css(".share.cactus-1 > *")) == ["Elio", "299 on slopes", "drank 229", "9 over"]
+  expect tab.texts(css(".share.cactus-0 > :last-child")) == ["140 short"]
+}
+
+test "a cloud gets no entry until its water stops, and then only on its own level" {
+  set_time_limit(240s)
+  tab = open_game()
+  tab.click("Send the cloud")
+  wait(2s)
+  tab.click("Take back")
+  expect entry_names(tab).is_empty()
+
+  tab.click("Send the cloud")
+  wait(1s)
+  open_level(tab, 2)
+  wait(10s)
+  expect entry_names(tab).is_empty()
+  open_level(tab, 1)
+  expect entry_names(tab).is_empty()
+  wait(10s)
+  expect entry_names(tab) == ["Entry 1"] and tab.has_text(css(".entry"), "drank 227")
+  open_level(tab, 2)
+  expect entry_names(tab).is_empty()
+}
+
+test "a full log keeps the present game's entry, and leaves the map and the controls alone" {
+  set_time_limit(400s)
+  tab = open_game()
+  tab.resize(1280, 800)
+  open_level(tab, 6)
+  play(tab, to_the_others)
+  player.aim(tab, too_high)
+  for _ in 0..25 {
+    for key in ["s", "f", "z"] { tab.press(key) }
+  }
+
+  expect entry_names(tab) == List.filled_by(19, i => "Entry {26 - i}") + ["Entry 1"]
+  expect tab.texts(css(".entry:not(.gone) .name")) == ["Entry 1"]
+  expect tab.bounding_box(css(".map")).width == 960.0
+  for part in [".controls", ".ledger", ".log", ".entry:first-child"] {
+    box = tab.bounding_box(css(part))
+    expect box.y >= 0.0 and box.y + box.height <= 800.0
+  }
+
+  // The next entry comes into view, however far down the player had scrolled.
+  top = tab.bounding_box(css(".entry:first-child")).y
+  tab.scroll_by(css(".log ol"), 0.0, 900.0)
+  expect tab.bounding_box(css(".entry:first-child")).y < top - 800.0
+  for key in ["s", "f"] { tab.press(key) }
+  expect tab.bounding_box(css(".entry:first-child")).y == top
+}
+
+test "a level's log outlasts its win, but not a reload" {
+  set_time_limit(120s)
+  tab = open_game()
+  play(tab, Shot { heading: 64, push: 30, height: 1500 })
+  expect tab.texts(css(".which")) == ["Cloud 1 of this game"]
+  open_level(tab, 2)
+  open_level(tab, 1)
+  expect tab.is_visible("3 of 3 left") and player.readings(tab) == ["90°", "50%", "1,200 m"]
+  expect tab.texts(css(".which")) == ["Cloud 1, no longer in the game"]
+  expect tab.has_text(css(".gone"), "drank 368")
+
+  tab.reload()
+  open_level(tab, 1)
+  expect entry_names(tab).is_empty()
+  expect tab.texts(css("[role=tab]:first-child .earned")) == ["★★★"]
+}
