@@ -1,30 +1,53 @@
 // The sentence that tells the player what just happened, and what to try next.
+import ./rules/cactus { Cactus }
+import ./rules/flight { Report }
 import ./rules/game { Game }
 
-// `before` is the game as it was when the latest cloud was sent.
-pub fn describe(before: Game, now: Game) -> Text {
+// `latest` is the game's last cloud whose water has stopped. There's nothing to say before the
+// first is sent.
+pub fn describe(now: Game, latest: Report?) -> Text? {
   match now.phase() {
     :drifting => "The cloud is on its way."
     :draining => "The last of the rain is running downhill."
-    :aiming => deliveries(before, now)
+    :aiming => latest.map(report => deliveries(now.world.cactuses, report))
     :won => "The desert is in flower, with {now.sent.with_noun("cloud", "clouds")}."
     :flooded => "That was too much for {flooded_names(now)}. Take the cloud back, or start over."
     :out_of_clouds => "That was the last cloud. Take it back, or start over."
   }
 }
 
-fn deliveries(before: Game, now: Game) -> Text {
+fn deliveries(cactuses: [Cactus], report: Report) -> Text {
+  if why_missed(cactuses, report) is some(reason) { return reason }
   var parts = List<Text>()
-  for index, cactus in now.world.cactuses {
-    gained = now.ground.drunk[index] - before.ground.drunk[index]
-    if gained > 0 { parts.push("{cactus.name} drank {gained}") }
-  }
-
-  if parts.is_empty() {
-    return "No water reached a cactus. Make it rain on the colored slopes."
+  for index, share in report.shares {
+    if share.drunk > 0 { parts.push("{cactuses[index].name} drank {share.drunk}") }
   }
 
   "{parts.join(" and ")} from that cloud."
+}
+
+// Returns none if a cactus drank.
+pub fn why_missed(cactuses: [Cactus], report: Report) -> Text? {
+  loss = match try report.miss() {
+    :astray(units) => "{units.with_noun("unit")} landed on no cactus's slopes"
+    :never_fell(units) => "{units.with_noun("unit")} never fell"
+  }
+
+  var taken = List<Text>()
+  for index, share in report.shares {
+    if share.landed == 0 { continue }
+    (units, name) = (share.landed.with_commas(), cactuses[index].name)
+    taken.push(
+      if taken.is_empty() {
+        "the {units} that landed on {name}'s slopes"
+      } else {
+        "the {units} on {name}'s"
+      }
+    )
+  }
+
+  dry_ground = if taken.is_empty() { "" } else { " Dry ground took {taken.join(" and ")}." }
+  "No water reached a cactus. {loss}.{dry_ground}"
 }
 
 fn flooded_names(now: Game) -> Text {

@@ -20,6 +20,8 @@ pub fn FlightLog.entry(self, number: Int) -> read Entry? {
   @entries.first_where(entry => entry.number == number)
 }
 
+pub fn FlightLog.latest_in_game(self) -> Report? { @entry(try @in_game.last())?.report }
+
 // Adds and selects an entry for the game's latest cloud.
 pub fn FlightLog.add(edit self, take report: Report) {
   if @entries.size == capacity {

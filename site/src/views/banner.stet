@@ -5,10 +5,7 @@ import ../rules/grid { Vector }
 import ../session
 import ./level_picker { Stars }
 
-live message = match session.turns.last() {
-  some(turn) => commentary.describe(turn.before, session.game)
-  none => session.level.advice
-}
+live message = commentary.describe(session.game, session.log.latest_in_game()) else session.level.advice
 
 pub view Banner() {
   <div class="banner {session.phase.name}">

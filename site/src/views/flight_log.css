@@ -13,6 +13,7 @@ ul { display: grid; grid-template-columns: repeat(4, auto); justify-content: spa
 strong, .flowering { color: var(--petals) }
 .flooded { color: var(--flood) }
 .entry p { margin: 0 }
+.miss { color: #ffe0ae }
 
 /* The entries scroll in the room that's left, so the controls stay where they are. */
 @media (min-width: 56rem) {

@@ -1,4 +1,5 @@
 // What each cloud that was sent on this level did, with the newest first.
+import ../commentary
 import ../rules/cactus { Cactus }
 import ../rules/log { Entry }
 import ../session
@@ -60,6 +61,9 @@ view Card(entry: Entry) {
       "{report.soaked_in.with_commas()} soaked in, {report.ran_off.with_commas()} ran off, "
       "{report.carried_off.with_commas()} carried off"
     </p>
+    if commentary.why_missed(session.world.cactuses, report) is some(reason) {
+      <p class="miss">{reason}</p>
+    }
   </li>
 }
 

@@ -1,5 +1,5 @@
 import test_tabs { BrowserTab, css, wait }
-import ../player { entry_names, open_game, open_level, play }
+import ../player { entry_names, message, open_game, open_level, play }
 import ../rules/cloud { Shot }
 
 with test_tabs
@@ -44,6 +44,46 @@ test "an entry says how far over or short each cactus was" {
   play(tab, Shot { heading: 120, push: 100, height: 1400 })
   expect tab.texts(css(".share.cactus-1 > *")) == ["Elio", "299 on slopes", "drank 229", "9 over"]
   expect tab.texts(css(".share.cactus-0 > :last-child")) == ["140 short"]
+}
+
+test "a cloud that never rained says so, and keeps its entry when it's taken back" {
+  set_time_limit(120s)
+  tab = open_game()
+  play(tab, too_high)
+  reason = "No water reached a cactus. 1,000 units never fell."
+  expect message(tab) == reason
+  tab.click("Take back")
+  expect tab.texts(css(".sent, .clouds-left")) == ["3 of 3 left", "0 sent"]
+  expect entry_at(tab, 1)
+    == "Entry 1 | 90° / 50% / 2,400 m | Cloud 1, no longer in the game"
+      + " | Alma | 0 on slopes | drank 0 | 300 short | 0 soaked in, 0 ran off, 1,000 carried off"
+      + " | {reason}"
+  expect message(tab).starts_with("Drag on the map to aim.")
+}
+
+test "a miss that did rain on the slopes says that dry ground took it" {
+  set_time_limit(120s)
+  tab = open_game()
+  open_level(tab, 2)
+  play(tab, straight)
+  reason = "No water reached a cactus. 991 units landed on no cactus's slopes."
+    + " Dry ground took the 9 that landed on Beto's slopes."
+  expect message(tab) == reason
+  expect entry_at(tab, 1)
+    == "Entry 1 | 90° / 50% / 1,200 m | Cloud 1 of this game"
+      + " | Beto | 9 on slopes | drank 0 | 420 short | 118 soaked in, 882 ran off, 0 carried off"
+      + " | {reason}"
+
+  // The banner goes by the game's latest cloud, and not by the newest entry.
+  play(tab, Shot { ..too_high, heading: 150 })
+  expect message(tab) == "No water reached a cactus. 1,000 units never fell."
+  tab.click("Take back")
+  expect message(tab) == reason
+
+  // With no cloud left to send, only the entry says why.
+  for _ in 0..2 { play(tab, straight) }
+  expect message(tab) == "That was the last cloud. Take it back, or start over."
+  expect tab.count(css(".miss")) == 4
 }
 
 test "a cloud gets no entry until its water stops, and then only on its own level" {
