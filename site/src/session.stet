@@ -64,6 +64,10 @@ pub fn open_level(index: Int) {
 
 pub fn aim(wanted: Shot) { @current.aim(wanted) }
 
+pub fn select(number: Int) { @current.select(number) }
+
+pub fn use_aim(number: Int) { @current.use_aim(number) }
+
 pub fn send() {
   if not @is_aiming { return }
   @current.send()

@@ -43,3 +43,8 @@ pub fn Visit.start_over(edit self) {
 }
 
 pub fn Visit.select(edit self, number: Int) { @log.select(number) }
+
+pub fn Visit.use_aim(edit self, number: Int) {
+  entry = @log.entry(number) else return
+  @attempt.aim(entry.report.shot)
+}

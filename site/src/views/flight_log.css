@@ -3,7 +3,14 @@
 ol { display: grid; align-content: start; gap: 0.4rem; margin: 0; padding: 0; list-style: none }
 .entry { position: relative; display: grid; gap: 0.15rem; margin: 0; padding: 0.35rem 0.5rem; border: 1px solid #ffffff30; border-radius: 0.5rem; background: #363d68; font-size: 0.75rem; line-height: 1.35 }
 .gone { border-style: dashed; background: none; color: var(--haze) }
+.selected { border-color: white }
 .line { display: flex; justify-content: space-between; align-items: center; gap: 0.4rem }
+label { display: flex; align-items: center; gap: 0.4rem; margin: 0 }
+input { margin: 0 }
+
+/* A press anywhere on an entry selects it, except on its button. */
+label::after { content: ""; position: absolute; inset: 0; cursor: pointer }
+button { position: relative; flex: none; height: 1.5rem; min-height: 0; padding-inline: 0.4rem; font-size: 0.75rem }
 .name, .aim { font-size: 0.85rem }
 .aim { color: var(--water) }
 .gone .which { font-style: italic }
@@ -19,4 +26,9 @@ strong, .flowering { color: var(--petals) }
 @media (min-width: 56rem) {
   .log { contain: size }
   ol { overflow-y: auto; scrollbar-width: thin }
+}
+
+@media (width < 56rem) {
+  .entry { font-size: 0.8rem }
+  button { height: 2rem; padding-inline: 0.7rem }
 }

@@ -29,12 +29,21 @@ pub view Log() {
 
 view Card(entry: Entry) {
   live is_in_game = session.log.in_game.has(entry.number)
+  live is_selected = session.log.selected == entry.number
 
   (report, shot) = (entry.report, entry.report.shot)
 
-  <li class="entry" class.gone={not @is_in_game}>
+  <li class="entry" class.gone={not @is_in_game} class.selected={@is_selected}>
     <div class="line">
-      <b class="name">"Entry {entry.number}"</b>
+      <label>
+        <input
+          type="radio"
+          name="entry"
+          checked={@is_selected}
+          on.change={session.select(entry.number)}
+        />
+        <b class="name">"Entry {entry.number}"</b>
+      </label>
       <span class="aim">"{shot.heading}° / {shot.push}% / {shot.height.with_commas()} m"</span>
     </div>
     <div class="line">
@@ -45,6 +54,14 @@ view Card(entry: Entry) {
           "Cloud {report.cloud}, no longer in the game"
         }
       </span>
+      <button
+        class="small"
+        aria-label="Use this aim, from entry {entry.number}"
+        disabled={not session.is_aiming}
+        on.click={session.use_aim(entry.number)}
+      >
+        "Use this aim"
+      </button>
     </div>
     <ul>
       for index, share in report.shares key index {

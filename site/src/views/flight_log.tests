@@ -1,5 +1,5 @@
 import test_tabs { BrowserTab, css, wait }
-import ../player { entry_names, message, open_game, open_level, play }
+import ../player { entry_names, message, open_game, open_level, play, readings }
 import ../rules/cloud { Shot }
 
 with test_tabs
@@ -44,6 +44,11 @@ test "an entry says how far over or short each cactus was" {
   play(tab, Shot { heading: 120, push: 100, height: 1400 })
   expect tab.texts(css(".share.cactus-1 > *")) == ["Elio", "299 on slopes", "drank 229", "9 over"]
   expect tab.texts(css(".share.cactus-0 > :last-child")) == ["140 short"]
+
+  // No cloud can be aimed after a flood.
+  expect tab.is_disabled("Use this aim, from entry 1")
+  tab.click("Take back")
+  expect tab.is_enabled("Use this aim, from entry 1")
 }
 
 test "a cloud that never rained says so, and keeps its entry when it's taken back" {
@@ -141,7 +146,7 @@ test "a level's log outlasts its win, but not a reload" {
   expect tab.texts(css(".which")) == ["Cloud 1 of this game"]
   open_level(tab, 2)
   open_level(tab, 1)
-  expect tab.is_visible("3 of 3 left") and player.readings(tab) == ["90°", "50%", "1,200 m"]
+  expect tab.is_visible("3 of 3 left") and readings(tab) == ["90°", "50%", "1,200 m"]
   expect tab.texts(css(".which")) == ["Cloud 1, no longer in the game"]
   expect tab.has_text(css(".gone"), "drank 368")
 
@@ -149,4 +154,79 @@ test "a level's log outlasts its win, but not a reload" {
   open_level(tab, 1)
   expect entry_names(tab).is_empty()
   expect tab.texts(css("[role=tab]:first-child .earned")) == ["★★★"]
+}
+
+fn selected(tab: BrowserTab) -> List<Text> { tab.texts(css(".entry:has(:checked).selected .name")) }
+
+// All that the page shows of the water, the clouds left and the stars.
+fn stakes(tab: BrowserTab) -> List<Text> {
+  tab.texts(css(".gauge, .ledger, .clouds-left, .earned"))
+}
+
+test "one entry is selected, by pointer or keyboard, and that changes nothing else" {
+  set_time_limit(240s)
+  tab = open_game()
+  tab.resize(1366, 625)
+  for shot in [straight, too_high] { play(tab, shot) }
+  before = (stakes(tab), readings(tab), message(tab))
+  expect selected(tab) == ["Entry 2"]
+  tab.point_at(css(".entry:last-child"), 200.0, 70.0)
+  tab.pointer_down()
+  tab.pointer_up()
+  expect selected(tab) == ["Entry 1"]
+  tab.press("up")
+  expect selected(tab) == ["Entry 2"]
+  tab.press("down")
+  expect selected(tab) == ["Entry 1"] and (stakes(tab), readings(tab), message(tab)) == before
+
+  open_level(tab, 2)
+  play(tab, too_high)
+  open_level(tab, 1)
+  expect selected(tab) == ["Entry 1"]
+
+  // The game's keys still work from the log.
+  for key in ["s", "f"] { tab.press_in("Entry 1", key) }
+  expect selected(tab) == ["Entry 3"]
+}
+
+test "an entry's aim can be used again, and then does better on damp ground" {
+  set_time_limit(240s)
+  tab = open_game()
+  open_level(tab, 6)
+  play(tab, to_juana)
+  tab.click("Take back")
+  play(tab, to_the_others)
+  first = "Entry 1 | 106° / 40% / 1,500 m | Cloud 1, no longer in the game"
+    + " | Hugo | 0 on slopes | drank 0 | 200 short | Inés | 0 on slopes | drank 0 | 250 short"
+    + " | Juana | 548 on slopes | drank 478 | flowering | 133 soaked in, 389 ran off, 0 carried off"
+  expect entry_at(tab, 2) == first
+  expect entry_at(tab, 1)
+    == "Entry 2 | 48° / 80% / 1,400 m | Cloud 1 of this game"
+      + " | Hugo | 314 on slopes | drank 289 | flowering | Inés | 394 on slopes | drank 335 | flowering"
+      + " | Juana | 57 on slopes | drank 0 | 440 short | 220 soaked in, 83 ran off, 73 carried off"
+
+  before = stakes(tab)
+  tab.click("Use this aim, from entry 1")
+  expect ["Heading", "Push", "Height"].map(slider => tab.value(slider)) == ["106", "40", "1500"]
+  expect stakes(tab) == before and selected(tab) == ["Entry 2"]
+
+  tab.click("Send the cloud")
+  expect tab.is_disabled("Use this aim, from entry 1")
+  tab.click("Skip ahead")
+  expect entry_at(tab, 1)
+    == "Entry 3 | 106° / 40% / 1,500 m | Cloud 2 of this game"
+      + " | Hugo | 0 on slopes | drank 0 | flowering | Inés | 0 on slopes | drank 0 | flowering"
+      + " | Juana | 548 on slopes | drank 497 | flowering | 114 soaked in, 389 ran off, 0 carried off"
+  expect tab.texts(css(".reward .earned")) == ["★★★"] and entry_at(tab, 3) == first
+  expect tab.is_disabled("Use this aim, from entry 1")
+}
+
+test "taking a cloud back restores its own aim, whichever was used since" {
+  set_time_limit(120s)
+  tab = open_game()
+  for shot in [straight, too_high] { play(tab, shot) }
+  tab.click("Use this aim, from entry 1")
+  expect readings(tab) == ["90°", "50%", "1,200 m"]
+  tab.click("Take back")
+  expect readings(tab) == ["90°", "50%", "2,400 m"]
 }
