@@ -20,8 +20,8 @@ pub live turns = @current.attempt.turns
 pub live log = @current.log
 pub var land = Frozen.of(Survey(@game.world))
 
-// The flight of the latest cloud, as far as it has got.
-pub live trail = @current.flight.track
+// The track on show is the cloud's own while its water moves, and otherwise the selected entry's.
+pub live trail = if @game.is_moving() { @current.flight.track } else { @log.selected_track() }
 
 // The levels that the player has left, by their indexes.
 var waiting = Map<Int, Visit>()

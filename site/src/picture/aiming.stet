@@ -61,10 +61,20 @@ pub fn draw_forecast(pen: Pen, terrain: Terrain, land: Survey, route: [Waypoint]
   for waypoint in route { draw_dot(pen, terrain, land, waypoint, 2.7, gold) }
 }
 
-// The dots are blue where the cloud rained.
+// A real flight is a white line, with a blue dot wherever it rained. More rain makes a larger dot.
 pub fn draw_trail(pen: Pen, terrain: Terrain, land: Survey, route: [Waypoint]) {
-  for i in 0..route.size by 2 {
-    draw_dot(pen, terrain, land, route[i], 2.2, if route[i].rain > 0 { "#55bcff" } else { "white" })
+  points = route.map(waypoint => camera.surface_point(terrain, waypoint.position))
+  for (color, width) in [(dark_edge, 4.6), ("white", 2.8)] {
+    for i in 1..route.size {
+      if land.is_hidden(route[i].below()) { pen.global_alpha = 0.3 }
+      paint.line(pen, points[i - 1..=i], color, width)
+      pen.global_alpha = 1
+    }
+  }
+
+  for waypoint in route {
+    if waypoint.rain == 0 { continue }
+    draw_dot(pen, terrain, land, waypoint, 3.0 + 0.6 * F64(waypoint.rain).sqrt(), "#55bcff")
   }
 }
 

@@ -1,5 +1,6 @@
 // A level's flight log: which entries it keeps, and which one is selected.
 import ./flight { Report }
+import ./game { Waypoint }
 
 pub const capacity = 20
 
@@ -21,6 +22,12 @@ pub fn FlightLog.entry(self, number: Int) -> read Entry? {
 }
 
 pub fn FlightLog.latest_in_game(self) -> Report? { @entry(try @in_game.last())?.report }
+
+pub fn FlightLog.selected_track(self) -> List<Waypoint> {
+  number = @selected else return []
+  entry = @entry(number) else panic("the selected entry is always in the log")
+  entry.report.track
+}
 
 // Adds and selects an entry for the game's latest cloud.
 pub fn FlightLog.add(edit self, take report: Report) {

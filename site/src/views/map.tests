@@ -52,7 +52,7 @@ test "the gold dots lie under the coming flight, and end at the third ridge" {
   }
 }
 
-test "a flight leaves white dots, which are blue where it rained" {
+test "a flight leaves a white track, which is blue where it rained" {
   tab = open_game()
   shot = Shot { heading: 90, push: 50, height: 1200 }
   player.play(tab, shot)
@@ -62,6 +62,28 @@ test "a flight leaves white dots, which are blue where it rained" {
   route = world.forecast(shot, 100.0)
   for (i, red) in [(4, 255), (20, 85), (40, 85)] {
     expect weather_at(tab, camera.surface_point(world.terrain.value, route[i].position)).r == red
+  }
+}
+
+test "the map shows the selected entry's track to its end, and no other" {
+  set_time_limit(120s)
+  tab = open_game()
+  shots = [80, 100].map(heading => Shot { heading, push: 50, height: 2400 })
+  for shot in shots {
+    player.play(tab, shot)
+    tab.click("Take back")
+  }
+
+  world = levels.all[0].world()
+  ends = shots.map(shot => {
+    route = world.forecast(shot, 120.0)
+    camera.surface_point(world.terrain.value, route[route.size - 3].position)
+  })
+
+  for chosen in [0, 1] {
+    tab.click("Entry {chosen + 1}")
+    wait(500ms)
+    expect weather_at(tab, ends[chosen]).a == 255 and weather_at(tab, ends[1 - chosen]).a < 200
   }
 }
 

@@ -10,4 +10,6 @@ b { margin-inline-end: 0.3rem; color: var(--foreground) }
 .rain { stroke: #3aaef8 }
 .flight { fill: none; stroke: white; stroke-width: 2.5; stroke-linecap: round; stroke-linejoin: round }
 .forecast .flight { stroke: #ffe08a }
-.remembered { opacity: 0.3 }
+.remembered polygon { opacity: 0.5 }
+.remembered .rain { stroke: #d6f4ff; stroke-dasharray: 2 3 }
+.remembered .flight { stroke-dasharray: 5 6 }

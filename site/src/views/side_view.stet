@@ -3,6 +3,7 @@
 import ../picture/camera
 import ../rules/cloud { full_load }
 import ../rules/game { Waypoint }
+import ../rules/grid { Vector, xy }
 import ../session
 
 // The drawing is measured in cells across, and in meters up.
@@ -10,9 +11,8 @@ const top = 3200
 
 live route = if session.is_aiming { session.forecast } else { session.trail }
 
-// While the next cloud is aimed, the last one shows faintly beyond the end of the forecast.
-live remembered =
-  session.trail.filter(waypoint => waypoint.position.x > (@route.last()?.position.x else 0.0))
+// While the next cloud is aimed, the selected entry's flight shows along with the forecast.
+live remembered: List<Waypoint> = if session.is_aiming { session.trail } else { [] }
 
 pub view SideView() {
   <section class="side-view">
@@ -32,21 +32,25 @@ pub view SideView() {
       aria-label="The cloud's height, and the ground below it"
     >
       <path class="levels" d="M0 {top - 1000}h120 M0 {top - 2000}h120"/>
+      // The entry's ground goes behind the forecast, and its flight in front, so neither is hidden.
+      <g class="remembered"><Land route={@remembered}/></g>
+      <g class="current" class.forecast={session.is_aiming}>
+        <Land route={@route}/><Flight route={@route}/>
+      </g>
       <g class="remembered"><Flight route={@remembered}/></g>
-      <g class="current" class.forecast={session.is_aiming}><Flight route={@route}/></g>
     </svg>
   </section>
 }
 
+view Land(route: List<Waypoint>) {
+  if route.is_empty() { return }
+  <polygon class="ground" points={outline(route.map(ground_point))}/>
+}
+
 view Flight(route: List<Waypoint>) {
-  live ground =
-    route.map(waypoint => "{waypoint.position.x},{top - ground_below(waypoint)}").join(" ")
   live flight = route.map(waypoint => "{waypoint.position.x},{top - waypoint.altitude}").join(" ")
 
-  first = route.first() else return
-  last = route.last() else return
-
-  <polygon class="ground" points="{first.position.x},{top} {@ground} {last.position.x},{top}"/>
+  if route.is_empty() { return }
   for i, waypoint in route key i {
     if waypoint.rain == 0 { continue }
     x = waypoint.position.x
@@ -60,6 +64,16 @@ view Flight(route: List<Waypoint>) {
     />
   }
   <polyline class="flight" points="{@flight}"/>
+}
+
+// The corners of the shape that's below some points.
+fn outline(points: [Vector]) -> Text {
+  surface = points.map(point => "{point.x},{point.y}").join(" ")
+  "{points[0].x},{top} {surface} {points[points.size - 1].x},{top}"
+}
+
+fn ground_point(waypoint: Waypoint) -> Vector {
+  xy(waypoint.position.x, F64(top - ground_below(waypoint)))
 }
 
 fn ground_below(waypoint: Waypoint) -> Int { session.world.terrain.height(waypoint.below()) }

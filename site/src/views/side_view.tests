@@ -38,11 +38,34 @@ test "a high cloud glides dry over the ground that's under its track" {
   expect promised == ["Forecast ends with {tab.texts(css(".ledger dd"))[0]} aboard"]
 }
 
-test "the last flight is remembered beyond the forecast, even once it's taken back" {
+test "the selected entry's whole flight and rain show beside the forecast, even once it's taken back" {
+  set_time_limit(120s)
   tab = open_game()
   expect tab.count(css(".remembered .flight")) == 0
-  player.play(tab, Shot { heading: 90, push: 50, height: 2400 })
+  shots = [2400, 1200].map(height => Shot { heading: 90, push: 50, height })
+  for shot in shots {
+    player.play(tab, shot)
+    tab.click("Take back")
+  }
+
+  tab.type("Heading", "100")
+  forecast = corners(tab, ".current .flight")
+  expect 69.0 < forecast[forecast.size - 1].x <= 70.0
+  for i, shot in shots {
+    tab.click("Entry {i + 1}")
+    flown = levels.all[0].world().forecast(shot, 120.0)
+    drawn = corners(tab, ".remembered .flight")
+    expect drawn.map(corner => corner.y) == flown.map(waypoint => F64(waypoint.altitude))
+    expect drawn[0].x < 7.0 and drawn[drawn.size - 1].x > 118.0
+    expect tab.count(css(".remembered .rain")) == flown.count(waypoint => waypoint.rain > 0)
+    expect corners(tab, ".current .flight") == forecast
+  }
+
+  // A cloud in the air has the view to itself, and leaves no track if it's taken back there.
+  selected = corners(tab, ".remembered .flight")
+  tab.click("Send the cloud")
+  wait(1s)
+  expect tab.count(css(".remembered .flight")) == 0
   tab.click("Take back")
-  faint = corners(tab, ".remembered .flight")
-  expect 69.0 < faint[0].x < 72.0 and faint[faint.size - 1].x > 118.0
+  expect corners(tab, ".remembered .flight") == selected
 }
