@@ -32,25 +32,21 @@ pub view SideView() {
       aria-label="The cloud's height, and the ground below it"
     >
       <path class="levels" d="M0 {top - 1000}h120 M0 {top - 2000}h120"/>
-      // The entry's ground goes behind the forecast, and its flight in front, so neither is hidden.
-      <g class="remembered"><Land route={@remembered}/></g>
-      <g class="current" class.forecast={session.is_aiming}>
-        <Land route={@route}/><Flight route={@route}/>
-      </g>
+      <g class="current" class.forecast={session.is_aiming}><Flight route={@route}/></g>
       <g class="remembered"><Flight route={@remembered}/></g>
     </svg>
   </section>
-}
-
-view Land(route: List<Waypoint>) {
-  if route.is_empty() { return }
-  <polygon class="ground" points={outline(route.map(ground_point))}/>
 }
 
 view Flight(route: List<Waypoint>) {
   live flight = route.map(waypoint => "{waypoint.position.x},{top - waypoint.altitude}").join(" ")
 
   if route.is_empty() { return }
+  <polygon class="ground" points={outline(route.map(ground_point))}/>
+  for i, stretch in stretches(route) key i {
+    index = stretch.owner else continue
+    <polygon class="slopes cactus-{index}" points={outline(stretch.points)}/>
+  }
   for i, waypoint in route key i {
     if waypoint.rain == 0 { continue }
     x = waypoint.position.x
@@ -64,6 +60,28 @@ view Flight(route: List<Waypoint>) {
     />
   }
   <polyline class="flight" points="{@flight}"/>
+}
+
+// Ground that's all one cactus's slopes, or all nobody's.
+data Stretch { owner: Int?, points: List<Vector> }
+
+// Where the owner changes, one stretch meets the next halfway between two waypoints.
+fn stretches(route: [Waypoint]) -> List<Stretch> {
+  var found = List<Stretch>()
+  for i, waypoint in route {
+    (owner, point) = (session.land.owner(waypoint.below()), ground_point(waypoint))
+    if i == 0 {
+      found.push(Stretch { owner, points: [] })
+    } else if found[found.size - 1].owner != owner {
+      border = ground_point(route[i - 1]).mix(point, 0.5)
+      found[found.size - 1].points.push(border)
+      found.push(Stretch { owner, points: [border] })
+    }
+
+    found[found.size - 1].points.push(point)
+  }
+
+  found
 }
 
 // The corners of the shape that's below some points.

@@ -1,5 +1,6 @@
 import test_tabs { BrowserTab, css, wait }
 import ../levels
+import ../picture/survey { Survey }
 import ../player { aim, open_game }
 import ../rules/cloud { Shot }
 import ../rules/grid { Vector, xy }
@@ -68,4 +69,36 @@ test "the selected entry's whole flight and rain show beside the forecast, even 
   expect tab.count(css(".remembered .flight")) == 0
   tab.click("Take back")
   expect corners(tab, ".remembered .flight") == selected
+}
+
+// The cactus whose color the ground has at a column.
+fn color_at_column(tab: BrowserTab, group: Str, column: F64) -> Int? {
+  for index in 0..3 {
+    slopes = "{group} .slopes.cactus-{index}"
+    for place in 1..=tab.count(css(slopes)) {
+      shape = corners(tab, ":nth-child({place} of {slopes})")
+      if shape[0].x <= column <= shape[shape.size - 1].x { return index }
+    }
+  }
+
+  none
+}
+
+test "the ground has the color of the cactus that it drains to" {
+  set_time_limit(240s)
+  tab = open_game()
+  player.open_level(tab, 6)
+  shot = Shot { heading: 48, push: 80, height: 1400 }
+  player.play(tab, shot)
+  world = levels.all[5].world()
+  (land, flown) = (Survey(world), world.forecast(shot, 120.0))
+  var seen = Set<Int?>()
+  for i in 0..flown.size by 3 {
+    (column, owner) = (flown[i].position.x, land.owner(flown[i].below()))
+    seen.add(owner)
+    expect color_at_column(tab, ".remembered", column) == owner
+    expect color_at_column(tab, ".current", column) == if column <= 70.0 { owner } else { none }
+  }
+
+  expect seen.size == 4
 }
