@@ -1,10 +1,15 @@
-.side-view { position: relative; height: clamp(6rem, 15dvh, 10rem); margin: 0 1rem 0.6rem; border-bottom: 2px solid #9b5a40 }
-svg { display: block; width: 100%; height: 100% }
+.side-view { display: flex; flex-direction: column; height: clamp(6rem, 15dvh, 10rem); margin: 0 1rem 0.6rem }
+
+/* The words are all outside the plot, where no flight can cross them. */
+.caption { display: flex; flex-wrap: wrap; justify-content: space-between; gap: 0 1rem; font-size: 0.75rem; line-height: 1rem }
+.plot { position: relative; flex: 1; margin-right: 2.8rem; border-bottom: 2px solid #9b5a40 }
+svg { position: absolute; width: 100%; height: 100% }
 svg * { vector-effect: non-scaling-stroke }
-p, .mark { position: absolute; margin: 0; color: var(--haze); font-size: 0.75rem }
+p, .mark { margin: 0; color: var(--haze) }
 b { margin-inline-end: 0.3rem; color: var(--foreground) }
-.mark { right: 0; font-size: 0.65rem }
-.kept { position: absolute; top: 1.2rem; right: 2.8rem; bottom: 0; padding-left: 0.4rem; border-left: 1px dashed; color: #ffe08a; font-size: 0.75rem; line-height: 1.1 }
+.mark { position: absolute; left: calc(100% + 0.3rem); translate: 0 50%; font-size: 0.65rem; white-space: nowrap }
+.kept { margin-left: auto; color: #ffe08a }
+.forecast-end { stroke: #ffe08a; stroke-dasharray: 3 2 }
 .levels { stroke: #ffffff22; stroke-dasharray: 3 5 }
 .ground { fill: #9b5a40 }
 .slopes { fill: color-mix(in srgb, var(--petals) 75%, var(--night)) }
@@ -17,3 +22,8 @@ b { margin-inline-end: 0.3rem; color: var(--foreground) }
 .remembered .slopes { fill-opacity: 0.5; stroke: var(--petals) }
 .remembered .rain { stroke: #d6f4ff; stroke-dasharray: 2 3 }
 .remembered .flight { stroke-dasharray: 5 6 }
+
+/* Here the caption takes two lines, and keeps them so that the plot doesn't jump. */
+@media (width < 36rem) {
+  .caption { align-content: start; height: 2rem }
+}

@@ -16,25 +16,30 @@ live remembered: List<Waypoint> = if session.is_aiming { session.trail } else { 
 
 pub view SideView() {
   <section class="side-view">
-    <p><b>"From the side"</b>" The cloud rains wherever the ground lifts it."</p>
-    <span class="mark" style.bottom="{100 * 1000 / top}%">"1,000 m"</span>
-    <span class="mark" style.bottom="{100 * 2000 / top}%">"2,000 m"</span>
-    if session.is_aiming and @route.last() is some(last) {
-      kept = full_load - @route.sum(waypoint => waypoint.rain)
-      <span class="kept" style.left="{100.0 * last.position.x / camera.last_column}%">
-        "Forecast ends with {kept.with_commas()} aboard"
-      </span>
-    }
-    <svg
-      viewBox="0 0 {camera.last_column} {top}"
-      preserveAspectRatio="none"
-      role="img"
-      aria-label="The cloud's height, and the ground below it"
-    >
-      <path class="levels" d="M0 {top - 1000}h120 M0 {top - 2000}h120"/>
-      <g class="current" class.forecast={session.is_aiming}><Flight route={@route}/></g>
-      <g class="remembered"><Flight route={@remembered}/></g>
-    </svg>
+    <div class="caption">
+      <p><b>"From the side"</b>" The cloud rains wherever the ground lifts it."</p>
+      if session.is_aiming and not @route.is_empty() {
+        kept = full_load - @route.sum(waypoint => waypoint.rain)
+        <span class="kept">"Forecast ends with {kept.with_commas()} aboard"</span>
+      }
+    </div>
+    <div class="plot">
+      <span class="mark" style.bottom="{100 * 1000 / top}%">"1,000 m"</span>
+      <span class="mark" style.bottom="{100 * 2000 / top}%">"2,000 m"</span>
+      <svg
+        viewBox="0 0 {camera.last_column} {top}"
+        preserveAspectRatio="none"
+        role="img"
+        aria-label="The cloud's height, and the ground below it"
+      >
+        <path class="levels" d="M0 {top - 1000}h120 M0 {top - 2000}h120"/>
+        if session.is_aiming and @route.last() is some(last) {
+          <path class="forecast-end" d="M{last.position.x} 0v{top}"/>
+        }
+        <g class="current" class.forecast={session.is_aiming}><Flight route={@route}/></g>
+        <g class="remembered"><Flight route={@remembered}/></g>
+      </svg>
+    </div>
   </section>
 }
 

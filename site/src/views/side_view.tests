@@ -102,3 +102,20 @@ test "the ground has the color of the cactus that it drains to" {
 
   expect seen.size == 4
 }
+
+test "no flight can cross a label" {
+  set_time_limit(120s)
+  tab = open_game()
+  player.play(tab, Shot { heading: 90, push: 50, height: 1200 })
+  for (width, height) in [(1280, 800), (900, 625), (390, 800)] {
+    tab.resize(width, height)
+    plot = tab.bounding_box(css(".side-view svg"))
+    for text in ["1,000 m", "2,000 m"] {
+      mark = tab.bounding_box(css(".mark", text: text))
+      expect plot.x + plot.width < mark.x and mark.x + mark.width < F64(width)
+    }
+
+    kept = tab.bounding_box(css(".kept"))
+    expect kept.y + kept.height <= plot.y
+  }
+}
