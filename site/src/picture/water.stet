@@ -1,19 +1,15 @@
 // Draws the runoff, and the damp ground that it leaves behind.
 import browser
-import ../rules/grid { xy }
 import ../rules/ground { Drop, Ground }
 import ./paint { Pen }
 import ./survey { Survey }
 
-// Grass and wildflowers come up wherever water has soaked in.
+// Ground turns dark where water has soaked in. No cactus's slopes have a color like it.
+const damp_color = "rgb(58 38 28 / 0.45)"
+
 pub fn draw_damp(pen: Pen, land: Survey, ground: Ground) {
   for cell in ground.damp {
-    if land.is_hidden(cell) { continue }
-    point = land.point(cell)
-    paint.oval(pen, point, 6.5, "rgb(84 122 58 / 0.3)", squash: 0.7)
-    tuft = point + xy(cell.dice(7) - 0.5, cell.dice(8) - 0.5) * 9.0
-    paint.line(pen, [tuft + xy(-1.6, -3.2), tuft, tuft + xy(1.4, -3.8)], "#4f8f45", 1.1)
-    if cell.dice(9) < 0.2 { paint.oval(pen, tuft + xy(1.4, -4.2), 1.4, "#fff3b0") }
+    if not land.is_hidden(cell) { paint.oval(pen, land.point(cell), 6.0, damp_color, squash: 0.7) }
   }
 }
 

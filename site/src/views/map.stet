@@ -46,5 +46,20 @@ pub view Landscape() {
         {cactus.name}
       </span>
     }
+    <Key/>
+  </div>
+}
+
+// Names each kind of mark that's on the map just now.
+view Key() {
+  <div class="map-key">
+    if session.is_aiming { <span><i class="forecast"></i>"Forecast"</span> }
+    if not session.game.is_moving() and session.log.selected is some(number) {
+      <span><i class="flown"></i>"Entry {number}"</span>
+    }
+    if session.trail.any(waypoint => waypoint.rain > 0) { <span><i class="rained"></i>"Rain"</span> }
+    if not session.game.ground.damp.is_empty() {
+      <span><i class="damp"></i>"Damp ground, which takes no more"</span>
+    }
   </div>
 }

@@ -1,4 +1,4 @@
-import test_tabs { wait }
+import test_tabs { css, wait }
 import ../levels
 import ../player { aim, open_game, weather_at }
 import ../rules/cloud { Shot }
@@ -26,7 +26,7 @@ test "the cloud waits at the height that's set, and then flies where the rules t
   expect weather_at(tab, camera.project(later.position, later.altitude) + to_middle).a == 255
 }
 
-test "a wash turns blue while water runs down it, and is left green" {
+test "a wash turns blue while water runs down it, and is left a dark brown that the key explains" {
   var game = Game(levels.all[0].world())
   game.send(shot)
   for _ in 0..80 { _ = game.tick() }
@@ -35,12 +35,17 @@ test "a wash turns blue while water runs down it, and is left green" {
 
   tab = open_game()
   aim(tab, shot)
+  expect tab.texts(css(".map-key span")) == ["Forecast"]
   tab.click("Send the cloud")
   wait(4030ms)
   expect weather_at(tab, point).b >= 240
   tab.click("Skip ahead")
   wait(500ms)
-  expect weather_at(tab, point).g > weather_at(tab, point).b
+  damp = weather_at(tab, point)
+  expect damp.a > 100 and 80 > damp.r > damp.g > damp.b
+
+  // This shot wins, so there's no forecast.
+  expect tab.texts(css(".map-key span")) == ["Entry 1", "Rain", "Damp ground, which takes no more"]
 }
 
 test "wildflowers cover the sand after a win, and go if it's taken back" {
