@@ -19,6 +19,8 @@ pub fn Color.mix(self, other: Color, share: F64) -> Color {
   self + (other - self) * share.clamp(0.0, 1.0)
 }
 
+pub fn Color.brightness(self) -> F64 { 0.3 * @red + 0.59 * @green + 0.11 * @blue }
+
 pub fn Color.css(self, opacity: F64 = 1.0) -> Text {
   "rgba({@red.round()}, {@green.round()}, {@blue.round()}, {opacity})"
 }

@@ -5,7 +5,7 @@ import ../rules/grid { Cell, Row, Vector, xy }
 import ../rules/terrain { Terrain }
 import ./camera
 import ./lighting
-import ./paint { Pen, hex }
+import ./paint { Color, Pen, hex }
 import ./saguaro
 import ./survey { Survey }
 
@@ -42,13 +42,21 @@ fn draw_facets(pen: Pen, terrain: Terrain, land: Survey, row: Row) {
   }
 }
 
-// Ground that drains to a cactus is tinted with that cactus's color.
-fn draw_facet(pen: Pen, terrain: Terrain, land: Survey, corners: [Cell]) {
+// Ground that drains to a cactus is dyed with that cactus's color, and keeps its light and shade.
+// Rock takes more dye than sand, or its own red would make violet look pink.
+fn dyed_color(terrain: Terrain, land: Survey, corners: [Cell]) -> Color {
   var color = lighting.facet_color(terrain, corners)
   for corner in corners {
-    if land.owner(corner) is some(owner) { color = color.mix(saguaro.color(owner), 0.095) }
+    dye = saguaro.color(land.owner(corner) else continue)
+    strength = if terrain.is_rock(corner) { 0.36 } else { 0.2 }
+    color = color.mix(dye * (color.brightness() / dye.brightness()), strength)
   }
 
+  color
+}
+
+fn draw_facet(pen: Pen, terrain: Terrain, land: Survey, corners: [Cell]) {
+  color = dyed_color(terrain, land, corners)
   paint.polygon(pen, corners.map(cell => land.point(cell)), color.css())
 
   // The outline covers the hairline between one facet and the next.
