@@ -41,7 +41,9 @@ dialog { background: var(--dusk) }
   .level { grid-template: minmax(0, 1fr) auto / minmax(0, 1fr) 20rem }
   aside { grid-area: 1 / 2 / 3; grid-template-rows: auto auto auto minmax(12rem, 1fr); overflow-y: auto }
   .stage { container-type: size; display: grid; place-items: end center }
-  .table { width: min(100cqw, 100cqh * 12 / 7) }
+
+  /* The banner can take 5.7rem, and only the top tenth of the map is clear of a waiting cloud. */
+  .table { width: min(100cqw, min(100cqh, (100cqh - 5.7rem) / 0.9) * 12 / 7) }
 }
 
 /* A window this flat has width that the map can't use, so the log gets a column of its own. */

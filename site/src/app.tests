@@ -1,5 +1,6 @@
-import test_tabs { css, open_blank_tab, open_tab }
+import test_tabs { BrowserTab, css, open_blank_tab, open_tab, wait }
 import ./player
+import ./rules/cloud { Shot }
 
 with test_tabs
 
@@ -55,4 +56,33 @@ test "another level has its own land, with a green catchment where the first had
   player.open_level(tab, 6)
   last = tab.color_at(css(".land"), map.width * 0.68, map.height * 0.8)
   expect first.r > first.g and last.g > last.r
+}
+
+// The top of the highest cloud that can wait on The Divide, which starts the furthest north.
+fn cloud_top(tab: BrowserTab) -> F64 {
+  map = tab.bounding_box(css(".map"))
+  var y = 0.0
+  while tab.color_at(css(".weather"), map.width * 0.115, y).a < 255 { y += 2.0 }
+  expect y < map.height * 0.15
+  map.y + y - 2.0
+}
+
+test "neither the advice nor a miss overlaps the highest cloud" {
+  set_time_limit(240s)
+  tab = player.open_game()
+  player.open_level(tab, 5)
+  for has_missed in [false, true] {
+    if has_missed {
+      player.play(tab, Shot { heading: 90, push: 50, height: 800 })
+    }
+
+    expect player.message(tab).contains("Dry ground took") == has_missed
+    tab.type("Height", "2400")
+    for (width, height) in [(1366, 625), (1280, 625), (1280, 800), (390, 800)] {
+      tab.resize(width, height)
+      wait(500ms)
+      words = tab.bounding_box(css(".message"))
+      expect words.y + words.height <= cloud_top(tab)
+    }
+  }
 }

@@ -9,10 +9,8 @@ live message = commentary.describe(session.game, session.log.latest_in_game()) e
 
 pub view Banner() {
   <div class="banner {session.phase.name}">
-    <div class="words">
-      <h2>{session.level.title}</h2>
-      <p class="message" role="status">{@message}</p>
-    </div>
+    <h2>{session.level.title}</h2>
+    <p class="message" role="status">{@message}</p>
     if session.phase == :won { <Reward/> } else { <WindVanes/> }
   </div>
 }
