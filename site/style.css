@@ -9,6 +9,7 @@
   --haze: #b4b9d6;
   --water: #7fd3ff;
   --flood: #ff9470;
+  --banner-height: 6.5rem;
 }
 
 /* These match the colors in src/picture/saguaro.stet. */
@@ -17,7 +18,7 @@
 .cactus-2 { --petals: #3fe0c0 }
 
 .game { display: grid; grid-template-rows: auto minmax(0, 1fr); min-height: 100dvh; background: var(--night) }
-.game > header { display: flex; flex-wrap: wrap; align-items: center; gap: 0.5rem 1.5rem; padding: 0.5rem 1rem }
+.game > header { display: flex; flex-wrap: wrap; align-items: center; gap: 0 1.5rem; padding: 0.5rem 1rem }
 h1 { margin: 0; font-size: 1.6rem; font-style: italic }
 .aids { display: flex; margin-inline-start: auto }
 main { display: grid; grid-template: minmax(0, 1fr) / minmax(0, 1fr) }
@@ -35,11 +36,20 @@ dialog { background: var(--dusk) }
   background: linear-gradient(#1c2f55, #3d5087 max(20%, 7rem), #c98d84 max(38%, 11rem), #3b3560 70%, var(--night));
 }
 
+/* On an upright phone the map stays in view while the log scrolls. So does a win's banner. */
+@media (width < 56rem) and (min-height: 38rem) and (max-aspect-ratio: 3 / 4) {
+  .level { --banner-kept: 0rem }
+  .level:has(.reward) { --banner-kept: var(--banner-height) }
+  .scenery { position: sticky; top: calc(var(--banner-kept) - var(--banner-height)); z-index: 1; background: var(--night) }
+  aside * { scroll-margin-top: calc(var(--banner-kept) + 100vw * 7 / 12 + 15dvh + 2rem) }
+}
+
 /* On a wide screen the whole game fits in the window, and the map takes the room that's left. */
 @media (min-width: 56rem) {
   .game { height: 100dvh; min-height: 38rem }
   .level { grid-template: minmax(0, 1fr) auto / minmax(0, 1fr) 20rem }
   aside { grid-area: 1 / 2 / 3; grid-template-rows: auto auto auto minmax(12rem, 1fr); overflow-y: auto }
+  .scenery { display: contents }
   .stage { container-type: size; display: grid; place-items: end center }
 
   /* The banner can take 5.7rem, and only the top tenth of the map is clear of a waiting cloud. */

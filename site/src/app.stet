@@ -5,7 +5,7 @@ import ./session
 import ./views/banner { Banner }
 import ./views/controls { Controls }
 import ./views/flight_log { Log }
-import ./views/gauges { Gauges }
+import ./views/gauges { Gauges, Totals }
 import ./views/help { Help, Solution }
 import ./views/ledger { WaterLedger }
 import ./views/level_picker { LevelPicker }
@@ -48,11 +48,14 @@ view Page() {
     </header>
     <main>
       <tabs.Panel id="levels" class="level">
-        <div class="stage">
-          <Banner/>
-          <div class="table"><Landscape key={session.level_index}/></div>
+        <div class="scenery">
+          <div class="stage">
+            <Banner/>
+            <div class="table"><Landscape key={session.level_index}/></div>
+          </div>
+          <Totals/>
+          <SideView/>
         </div>
-        <SideView/>
         <aside><Controls/><Gauges/><WaterLedger/><Log key={session.level_index}/></aside>
       </tabs.Panel>
     </main>

@@ -86,3 +86,66 @@ test "neither the advice nor a miss overlaps the highest cloud" {
     }
   }
 }
+
+fn is_in_view(tab: BrowserTab, selector: Str) -> Bool {
+  box = tab.bounding_box(css(selector))
+  box.x >= 0.0 and box.x + box.width <= 390.0 and box.y >= -1.0 and box.y + box.height <= 800.0
+}
+
+fn open_monsoon_on_phone() -> BrowserTab {
+  tab = open_blank_tab()
+  tab.add_touch_screen()
+  tab.resize(390, 800)
+  tab.visit("/")
+  tab.set_frame_rate(4)
+  player.open_level(tab, 6)
+  player.aim(tab, Shot { heading: 48, push: 80, height: 1400 })
+  tab
+}
+
+test "a phone shows the cactuses' totals and the map while a cloud flies" {
+  set_time_limit(120s)
+  tab = open_monsoon_on_phone()
+  tab.tap("Send the cloud")
+  wait(6s)
+  expect tab.is_enabled("Skip ahead") and tab.texts(css(".total b")) != ["0", "0", "0"]
+  expect tab.texts(css(".total b")) == tab.texts(css(".amount b"))
+  for part in [".map", ".total:first-child", ".total:last-child", ".others"] {
+    expect is_in_view(tab, part)
+  }
+
+  tab.tap("Skip ahead")
+  expect tab.texts(css(".total"))
+    == ["Hugo 289 of 200–320", "Inés 335 of 250–380", "Juana 0 of 440–560"]
+}
+
+test "on a phone the map stays in view while the log is used" {
+  set_time_limit(240s)
+  tab = open_monsoon_on_phone()
+  for heading in [48, 60, 70, 80, 90] {
+    tab.type("Heading", "{heading}")
+    for key in ["s", "f", "z"] { tab.press(key) }
+  }
+
+  tab.tap("Entry 1")
+  tab.tap("Use this aim, from entry 1")
+  expect tab.is_checked("Entry 1") and tab.value("Heading") == "48"
+  expect not tab.overflows_horizontally(css("html"))
+
+  // The keys bring each entry out from under the map.
+  tab.focus("Entry 1")
+  for _ in 0..5 {
+    (side, chosen) = (tab.bounding_box(css(".side-view")), tab.bounding_box(css(":checked")))
+    expect is_in_view(tab, ".map")
+      and is_in_view(tab, ":checked")
+      and chosen.y > side.y + side.height
+    tab.press("up")
+  }
+
+  // A win shows, however far down the page has been scrolled.
+  for key in ["s", "f"] { tab.press(key) }
+  player.aim(tab, Shot { heading: 106, push: 40, height: 1500 })
+  tab.focus("Entry 1")
+  for key in ["s", "f"] { tab.press(key) }
+  expect is_in_view(tab, ".reward button")
+}

@@ -17,7 +17,7 @@ p { margin: 0.1rem 0 0; font-size: 1rem; text-shadow: 0 1px 6px #1c2f55 }
 
 /* The banner keeps one height, so that the buttons below it don't move under a finger. */
 @media (width < 56rem) {
-  .banner { align-content: start; position: relative; z-index: 1; height: 7.5rem }
+  .banner { align-content: start; position: relative; z-index: 1; height: var(--banner-height); padding-top: 0.5rem }
   h2 { font-size: 1.2rem }
   p { font-size: 0.9rem; line-height: 1.3 }
   .vanes, .vane { gap: 0.3rem; font-size: 0.7rem; line-height: 1.1 }

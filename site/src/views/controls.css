@@ -7,3 +7,9 @@ fieldset { margin: 0; padding: 0; border: 0 }
 .send { height: 2.75rem; font-size: 1rem; font-weight: 700 }
 .others { display: flex; gap: 0.4rem }
 .others button { flex: 1; padding-inline: 0 }
+
+/* On a phone the controls close up, so that the map and the buttons show together. */
+@media (width < 56rem) {
+  fieldset { gap: 0 }
+  .controls { gap: 0.3rem }
+}

@@ -10,3 +10,11 @@ b { color: var(--foreground); font-size: 0.9rem }
 .flowering .condition { color: var(--petals) }
 .flooded .fill { background: var(--flood) }
 .flooded .condition { color: var(--flood) }
+.totals { display: flex; justify-content: space-evenly; color: var(--haze); font-size: min(2.9vw, 0.8rem); white-space: nowrap }
+.total b { font-size: 1.2em; font-variant-numeric: tabular-nums }
+.total.flowering b { color: var(--petals) }
+.total.flooded b { color: var(--flood) }
+
+@media (min-width: 56rem) {
+  .totals { display: none }
+}

@@ -13,6 +13,18 @@ pub view Gauges() {
   </section>
 }
 
+// On a phone the gauges are far from the map, so their totals are repeated just below it.
+pub view Totals() {
+  <div class="totals" aria-hidden="true">
+    for index, cactus in session.world.cactuses key cactus.name {
+      drunk = session.game.ground.drunk[index]
+      <span class="total cactus-{index} {cactus.stage(drunk).name}">
+        <strong>{cactus.name}</strong>" "<b>{drunk.with_commas()}</b>" of {cactus.thirst}–{cactus.limit}"
+      </span>
+    }
+  </div>
+}
+
 view Gauge(cactus: Cactus, index: Int, drunk: Int) {
   <li class="gauge cactus-{index} {cactus.stage(drunk).name}">
     <strong>{cactus.name}</strong>

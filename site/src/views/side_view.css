@@ -25,5 +25,7 @@ b { margin-inline-end: 0.3rem; color: var(--foreground) }
 
 /* Here the caption takes two lines, and keeps them so that the plot doesn't jump. */
 @media (width < 36rem) {
+  .side-view { margin-bottom: 0.1rem }
   .caption { align-content: start; height: 2rem }
+  p { overflow: hidden; text-overflow: ellipsis; white-space: nowrap }
 }
