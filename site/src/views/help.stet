@@ -2,6 +2,7 @@ import widgets/dialog
 import widgets/shortcuts
 import ../commands
 import ../rules/cloud { full_load }
+import ../rules/log
 import ../session
 
 pub view Help(on.close) {
@@ -19,11 +20,18 @@ pub view Help(on.close) {
       </li>
       <li>
         <b>"Rain uphill. "</b>
-        "Each cactus drinks from the slopes in its own color. Dry ground takes a little on the way, but only once."
+        "Each cactus drinks from the slopes in its own color. Dry ground takes a little on the way, but only once: "
+        "it stays damp, and shows dark brown."
       </li>
       <li>
         <b>"Don't overdo it. "</b>
         "A cactus flowers while its total is inside the box on its gauge. Any more floods it."
+      </li>
+      <li>
+        <b>"Learn from the log. "</b>
+        "When a cloud's water stops, the flight log notes where it went, and how much landed on each cactus's slopes. "
+        "A level keeps {log.capacity} entries until you reload, even for clouds that you take back. "
+        "Select one to see its track in white, or choose “Use this aim” to set the sliders from it."
       </li>
     </ol>
     <shortcuts.Sheet class="wide-only" commands={commands.all}/>

@@ -52,3 +52,10 @@ test "no cloud is sent from behind the help" {
   tab.press("escape")
   expect not tab.is_visible("Make the desert flower") and tab.is_visible("0 sent")
 }
+
+test "the help explains the flight log" {
+  set_time_limit(120s)
+  tab = open_game()
+  tab.click("How to play")
+  expect tab.has_text(css("dialog"), "A level keeps 20 entries until you reload")
+}
