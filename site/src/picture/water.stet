@@ -9,7 +9,9 @@ const damp_color = "rgb(58 38 28 / 0.45)"
 
 pub fn draw_damp(pen: Pen, land: Survey, ground: Ground) {
   for cell in ground.damp {
-    if not land.is_hidden(cell) { paint.oval(pen, land.point(cell), 6.0, damp_color, squash: 0.7) }
+    if not land.is_hidden(cell) {
+      paint.oval(pen, land.point(cell), 6.0, damp_color, squash: 0.7)
+    }
   }
 }
 

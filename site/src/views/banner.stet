@@ -5,7 +5,8 @@ import ../rules/grid { Vector }
 import ../session
 import ./level_picker { Stars }
 
-live message = commentary.describe(session.game, session.log.latest_in_game()) else session.level.advice
+live message =
+  commentary.describe(session.game, session.log.latest_in_game()) else session.level.advice
 
 pub view Banner() {
   <div class="banner {session.phase.name}">

@@ -19,7 +19,9 @@ pub view Totals() {
     for index, cactus in session.world.cactuses key cactus.name {
       drunk = session.game.ground.drunk[index]
       <span class="total cactus-{index} {cactus.stage(drunk).name}">
-        <strong>{cactus.name}</strong>" "<b>{drunk.with_commas()}</b>" of {cactus.thirst}–{cactus.limit}"
+        <strong>{cactus.name}</strong>" "
+        <b>{drunk.with_commas()}</b>
+        " of {cactus.thirst}–{cactus.limit}"
       </span>
     }
   </div>

@@ -57,7 +57,9 @@ view Key() {
     if not session.game.is_moving() and session.log.selected is some(number) {
       <span><i class="flown"></i>"Entry {number}"</span>
     }
-    if session.trail.any(waypoint => waypoint.rain > 0) { <span><i class="rained"></i>"Rain"</span> }
+    if session.trail.any(waypoint => waypoint.rain > 0) {
+      <span><i class="rained"></i>"Rain"</span>
+    }
     if not session.game.ground.damp.is_empty() {
       <span><i class="damp"></i>"Damp ground, which takes no more"</span>
     }
