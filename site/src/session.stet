@@ -64,9 +64,17 @@ pub fn open_level(index: Int) {
 
 pub fn aim(wanted: Shot) { @current.aim(wanted) }
 
-pub fn select(number: Int) { @current.select(number) }
+pub fn select(number: Int) {
+  claim identical(@current.attempt, old @current.attempt)
 
-pub fn use_aim(number: Int) { @current.use_aim(number) }
+  @current.select(number)
+}
+
+pub fn use_aim(number: Int) {
+  claim identical(@current.attempt.game, old @current.attempt.game)
+
+  @current.use_aim(number)
+}
 
 pub fn send() {
   if not @is_aiming { return }

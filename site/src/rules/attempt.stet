@@ -90,12 +90,12 @@ pub fn is_undone(start: Attempt, ticks: Size, next_aim: Shot) -> ProofOnly<Bool>
   proof_only(identical(played, start))
 }
 
-fn after_sending(take played: Game, shot: Shot) -> Game {
+pub fn after_sending(take played: Game, shot: Shot) -> Game {
   played.send(shot)
   played
 }
 
-fn after_tick(take played: Game) -> (Game, Waypoint?) {
+pub fn after_tick(take played: Game) -> (Game, Waypoint?) {
   waypoint = played.tick()
   (played, waypoint)
 }

@@ -2,6 +2,7 @@
 import ./attempt { Turn }
 import ./cloud { Shot, full_load }
 import ./game { Game, Waypoint, World }
+import ./ground { on_any_slopes, on_slopes_of }
 import ./slopes
 
 // What's noted of a cloud as it flies. `landed` is its rain on each cactus's slopes.
@@ -11,12 +12,42 @@ pub fn Flight.new(world: World) -> Flight { Flight { landed: List.filled(world.c
 
 // `now` is the game just after the tick that took the cloud to the waypoint.
 pub fn Flight.follow(edit self, now: Game, waypoint: Waypoint) {
+  require 0 <= waypoint.rain <= now.ground.drops.size and @landed.size == now.world.cactuses.size
+  spec rain = now.ground.drops[now.ground.drops.size - waypoint.rain..]
+  claim identical(@track, old @track + [waypoint]) and @landed.size == old @landed.size
+  claim every i in 0..@landed.size {
+    @landed[i]
+      == old @landed[i] + on_slopes_of(now.world.terrain.value, now.world.cactuses, i, rain)
+  }
+
+  claim @landed.sum()
+    == old @landed.sum() + on_any_slopes(now.world.terrain.value, now.world.cactuses, rain)
+
   @track.push(waypoint)
   for drop in now.ground.drops[now.ground.drops.size - waypoint.rain..] {
     if slopes.owner(now.world.terrain.value, now.world.cactuses, drop.at) is some(index) {
       @landed[index] += 1
     }
   }
+}
+
+// Since `before`, the game has had only this flight's water. What a cactus has drunk of it, or may
+// yet drink, landed on its slopes. What landed on them is still there, unless it was drunk or
+// soaked in.
+pub spec fn Flight.accounts_for(self, before: Game, now: Game) -> Bool {
+  (terrain, cactuses) = (now.world.terrain.value, now.world.cactuses)
+  (was, ground) = (before.ground, now.ground)
+  @landed.size == cactuses.size
+    and was.drunk.size == cactuses.size
+    and ground.damp.size >= was.damp.size
+    and ground.run_off >= was.run_off
+    and now.blown_away >= before.blown_away
+    and @landed.sum() <= ground.held() - was.held() + on_any_slopes(terrain, cactuses, ground.drops)
+    and every i in 0..cactuses.size {
+      ground.drunk[i] >= was.drunk[i]
+        and ground.drunk[i] - was.drunk[i] + on_slopes_of(terrain, cactuses, i, ground.drops)
+          <= @landed[i]
+    }
 }
 
 // What a cactus got from one cloud, and the total that this brought it to.
@@ -34,8 +65,44 @@ pub data Report {
   carried_off: Int,
 }
 
+// Each of the cloud's units ended in one place. No cactus drank more than landed on its slopes, and
+// enough soaked in to account for the rest of that rain.
+pub spec fn Report.adds_up(self) -> Bool {
+  drunk = @shares.sum(share => share.drunk)
+  drunk + @soaked_in + @ran_off + @carried_off == 1000
+    and @soaked_in >= 0
+    and @ran_off >= 0
+    and @carried_off >= 0
+    and @shares.sum(share => share.landed) <= drunk + @soaked_in
+    and every share in @shares { 0 <= share.drunk <= share.landed }
+}
+
+// The report has just what the turn's cloud added to the gauges and the ledger.
+pub spec fn Report.matches(self, turn: Turn, now: Game) -> Bool {
+  (was, ledger) = (turn.before.ledger(), now.ledger())
+  @shot == turn.shot
+    and @cloud == now.sent
+    and @soaked_in == ledger.in_sand - was.in_sand
+    and @ran_off + @carried_off == ledger.off_map - was.off_map
+    and @carried_off == now.blown_away - turn.before.blown_away
+    and @shares.sum(share => share.drunk) == ledger.in_cactuses - was.in_cactuses
+    and @shares.size == now.ground.drunk.size
+    and @shares.size == turn.before.ground.drunk.size
+    and every i, share in @shares {
+      share.total == now.ground.drunk[i]
+        and share.drunk == share.total - turn.before.ground.drunk[i]
+    }
+}
+
 // `now` is the game once the water of the turn's cloud has stopped.
 pub fn Flight.report(self, turn: Turn, now: Game) -> Report {
+  proved require not now.is_moving()
+    and not turn.before.is_moving()
+    and now.sent == turn.before.sent + 1
+  proved require @accounts_for(turn.before, now)
+  claim result.adds_up() and result.matches(turn, now) and identical(result.track, @track)
+  claim every i, share in result.shares { share.landed == @landed[i] }
+
   before = turn.before
   Report {
     shot: turn.shot,

@@ -152,6 +152,9 @@ pub fn Game.tick(edit self) -> Waypoint? {
       }
   }
 
+  claim @blown_away
+    == old @blown_away + if result is none { (old @cloud)?.water() else 0 } else { 0 }
+
   // The cloud takes one step. Its water is blown away only if that step crosses an edge.
   claim match (old @cloud, result) {
     (some(before), some(waypoint)) => has_flown(@world, before, waypoint, @cloud)

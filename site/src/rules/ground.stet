@@ -1,6 +1,7 @@
 // What becomes of rain once it has landed.
 import ./cactus { Cactus }
 import ./grid { Cell }
+import ./slopes { drains_to }
 import ./terrain { Terrain }
 
 // One whole unit of water on the ground. It has just come from `from`, which is the same as `at` if
@@ -25,6 +26,9 @@ pub fn Ground.new(cactus_count: Size) -> Ground {
 
 // All the water that has ever landed, wherever it is now.
 pub spec fn Ground.total(self) -> Int { @drops.size + @damp.size + @drunk.sum() + @run_off }
+
+// The water that roots and dry ground have taken.
+pub spec fn Ground.held(self) -> Int { @drunk.sum() + @damp.size }
 
 // Scatters rain over a cell and its neighbors. `seed` chooses which of them gets the first drop.
 pub fn Ground.catch_rain(edit self, center: Cell, units: Size, seed: Size) {
@@ -65,11 +69,19 @@ pub fn Ground.flow(edit self, terrain: Terrain, cactuses: [Cactus]) {
   // All the rest run on, each from its own place and by the steepest way.
   claim rest_ran_on(terrain, cactuses, old self, @drops)
   claim every drop in @drops { is_steepest(terrain, drop) }
+  claim kept_to_slopes(terrain, cactuses, old self, self, @drops)
 
   waiting = replace(edit @drops, [])
   for done, drop in waiting {
     // Each drop is either counted again, or still waiting for its turn.
     invariant @total() + waiting.size - done == old @total()
+    invariant every i in 0..cactuses.size {
+      @drunk[i] + on_slopes_of(terrain, cactuses, i, @drops)
+        <= old @drunk[i] + on_slopes_of(terrain, cactuses, i, waiting[..done])
+    }
+
+    invariant @held() + on_any_slopes(terrain, cactuses, @drops)
+      >= old @held() + on_any_slopes(terrain, cactuses, waiting[..done])
 
     cell = drop.at
     if cactuses.find_where(cactus => cactus.has_roots_in(cell)) is some(index) {
@@ -99,6 +111,7 @@ pub spec fn has_had_one_turn(
     and outlets_drained(terrain, cactuses, before, after)
     and sand_soaked(terrain, cactuses, before, after)
     and rest_ran_on(terrain, cactuses, before, runoff)
+    and kept_to_slopes(terrain, cactuses, before, after, runoff)
     and every drop in runoff { is_downhill(terrain, drop) and is_steepest(terrain, drop) }
 }
 
@@ -152,6 +165,34 @@ pub spec fn rest_ran_on(
     runoff.count(drop => drop.from == cell)
       == units_left(terrain, cactuses, before.damp, cell, units_at(before.drops, cell))
   }
+}
+
+// No water ran onto a cactus's slopes from elsewhere, and none left them unless it was drunk or
+// soaked in.
+pub spec fn kept_to_slopes(
+  terrain: Terrain,
+  cactuses: [Cactus],
+  before: Ground,
+  after: Ground,
+  runoff: [Drop],
+) -> Bool {
+  before.drunk.size == cactuses.size
+    and after.drunk.size == cactuses.size
+    and after.damp.size >= before.damp.size
+    and after.held() + on_any_slopes(terrain, cactuses, runoff)
+      >= before.held() + on_any_slopes(terrain, cactuses, before.drops)
+    and every i in 0..cactuses.size {
+      after.drunk[i] + on_slopes_of(terrain, cactuses, i, runoff)
+        <= before.drunk[i] + on_slopes_of(terrain, cactuses, i, before.drops)
+    }
+}
+
+pub spec fn on_slopes_of(terrain: Terrain, cactuses: [Cactus], index: Int, drops: [Drop]) -> Int {
+  drops.count(drop => drains_to(terrain, cactuses, drop.at) == some(index))
+}
+
+pub spec fn on_any_slopes(terrain: Terrain, cactuses: [Cactus], drops: [Drop]) -> Int {
+  drops.count(drop => drains_to(terrain, cactuses, drop.at) is not none)
 }
 
 // How many of the units on a cell it doesn't take.

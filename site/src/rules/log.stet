@@ -14,6 +14,35 @@ pub type FlightLog {
   pub readonly selected: Int? = none,
   pub readonly last_number: Int = 0,
 }
+  claim @entries.size <= 20 and @last_number >= 0
+  claim every i, entry in @entries {
+    1 <= entry.number <= @last_number
+      and every earlier in @entries[..i] { earlier.number < entry.number }
+  }
+  claim every entry in @entries { entry.report.adds_up() }
+  // Each cloud of the present game still has its entry, and so does the selection.
+  claim every i, number in @in_game {
+    any entry in @entries { entry.number == number and entry.report.cloud == i + 1 }
+  }
+  claim if @selected is some(number) {
+    any entry in @entries { entry.number == number }
+  }
+  claim every method { is_unaltered(old self, self) }
+
+// No entry has changed, and no number has been used again.
+pub spec fn is_unaltered(before: FlightLog, after: FlightLog) -> Bool {
+  after.last_number >= before.last_number and every entry in after.entries {
+    entry.number > before.last_number or any kept in before.entries { identical(kept, entry) }
+  }
+}
+
+// The entries, less the oldest whose cloud isn't in the game if there's no room for another.
+spec fn with_room(log: FlightLog) -> [Entry] {
+  if log.entries.size < 20 { return log.entries }
+  oldest =
+    log.entries.find_where(entry => not log.in_game.has(entry.number)) else return log.entries
+  log.entries[..oldest] + log.entries[oldest + 1..]
+}
 
 pub fn FlightLog.new() -> FlightLog { FlightLog {} }
 
@@ -31,6 +60,14 @@ pub fn FlightLog.selected_track(self) -> List<Waypoint> {
 
 // Adds and selects an entry for the game's latest cloud.
 pub fn FlightLog.add(edit self, take report: Report) {
+  proved require report.adds_up() and report.cloud == @in_game.size + 1
+  claim @last_number == old @last_number + 1 and @selected == some(@last_number)
+  claim identical(
+    @entries,
+    with_room(old self) + [Entry { number: @last_number, report: old report }],
+  )
+  claim @in_game == old @in_game + [@last_number]
+
   if @entries.size == capacity {
     oldest = @entries.find_where(entry => not @in_game.has(entry.number))
       else panic("a game has fewer clouds than its log has room for")
@@ -44,9 +81,18 @@ pub fn FlightLog.add(edit self, take report: Report) {
 }
 
 // The game has gone back to when this many clouds had been sent.
-pub fn FlightLog.rewind(edit self, clouds: Size) { @in_game.truncate(clouds) }
+pub fn FlightLog.rewind(edit self, clouds: Size) {
+  claim identical(self, FlightLog { ..old self, in_game: @in_game })
+  claim @in_game == (old @in_game)[..min(clouds, old @in_game.size)]
+
+  @in_game.truncate(clouds)
+}
 
 // Does nothing unless there's such an entry.
 pub fn FlightLog.select(edit self, number: Int) {
+  claim identical(self, FlightLog { ..old self, selected: @selected })
+  claim @selected
+    == if @entries.any(entry => entry.number == number) { some(number) } else { old @selected }
+
   if @entry(number) is not none { @selected = number }
 }

@@ -1,9 +1,9 @@
 // A level as it stands during one visit to the page: the attempt at it, and the log of every try.
-import ./attempt { Attempt }
+import ./attempt { Attempt, after_sending, after_tick }
 import ./cloud { Shot }
 import ./flight { Flight }
 import ./game { World }
-import ./log { FlightLog }
+import ./log { FlightLog, is_unaltered }
 
 pub type Visit {
   pub readonly attempt: Attempt,
@@ -11,6 +11,13 @@ pub type Visit {
   pub readonly flight: Flight,
   pub readonly log: FlightLog,
 }
+  // Each cloud of the game has its entry, except one whose water is still moving.
+  claim @log.in_game.size == @attempt.game.sent - if @attempt.game.is_moving() { 1 } else { 0 }
+  claim if @attempt.game.is_moving() {
+    @attempt.turns.last() is some(turn) and @flight.accounts_for(turn.before, @attempt.game)
+  }
+  claim every method { is_unaltered(old @log, @log) }
+  claim every method except [tick] { identical(@log.entries, old @log.entries) }
 
 pub fn Visit.new(take world: World, shot: Shot) -> Visit {
   Visit { flight: Flight(world), attempt: Attempt(world, shot), log: FlightLog() }
@@ -19,6 +26,8 @@ pub fn Visit.new(take world: World, shot: Shot) -> Visit {
 pub fn Visit.aim(edit self, wanted: Shot) { @attempt.aim(wanted) }
 
 pub fn Visit.send(edit self) {
+  claim identical(@attempt.game, after_sending(old @attempt.game, old @attempt.shot))
+
   if @attempt.game.phase() != :aiming { return }
   @attempt.send()
   @flight = Flight(@attempt.game.world)
@@ -26,6 +35,23 @@ pub fn Visit.send(edit self) {
 
 // The tick that stops a cloud's water writes its entry.
 pub fn Visit.tick(edit self) {
+  claim identical(@attempt.turns, old @attempt.turns) and @attempt.shot == old @attempt.shot
+  claim if old @attempt.game.is_moving() {
+    identical(@attempt.game, after_tick(old @attempt.game).0)
+  } else {
+    identical(self, old self)
+  }
+
+  claim if old @attempt.game.is_moving() and not @attempt.game.is_moving() {
+    @log.last_number == old @log.last_number + 1
+      and @log.entries.last() is some(entry)
+      and entry.number == @log.last_number
+      and @attempt.turns.last() is some(turn)
+      and entry.report.matches(turn, @attempt.game)
+  } else {
+    identical(@log, old @log)
+  }
+
   if not @attempt.game.is_moving() { return }
   if @attempt.tick() is some(waypoint) { @flight.follow(@attempt.game, waypoint) }
   if @attempt.game.is_moving() { return }
@@ -33,18 +59,53 @@ pub fn Visit.tick(edit self) {
 }
 
 pub fn Visit.take_back(edit self) {
+  claim if (old @attempt.turns).last() is some(turn) {
+    identical(@attempt.game, turn.before) and @attempt.shot == turn.shot
+  }
+
   @attempt.take_back()
   @log.rewind(@attempt.game.sent)
 }
 
 pub fn Visit.start_over(edit self) {
+  claim if (old @attempt.turns).first() is some(turn) {
+    identical(@attempt.game, turn.before) and @attempt.shot == turn.shot
+  }
+
   @attempt.start_over()
   @log.rewind(0)
 }
 
-pub fn Visit.select(edit self, number: Int) { @log.select(number) }
+pub fn Visit.select(edit self, number: Int) {
+  claim identical(@attempt, old @attempt)
+
+  @log.select(number)
+}
 
 pub fn Visit.use_aim(edit self, number: Int) {
+  claim identical(@attempt.game, old @attempt.game)
+    and identical(@attempt.turns, old @attempt.turns)
+  claim every entry in @log.entries {
+    if entry.number == number {
+      @attempt.shot
+        == if @attempt.game.phase() == :aiming { entry.report.shot } else { old @attempt.shot }
+    }
+  }
+
   entry = @log.entry(number) else return
   @attempt.aim(entry.report.shot)
+}
+
+// This is only for a proof. Taking a cloud back undoes it entirely, however long it flew and
+// whatever was done in the log.
+pub fn is_undone(start: Visit, ticks: Size, selected: Int, reused: Int) -> ProofOnly<Bool> {
+  claim if start.attempt.game.phase() == :aiming { result }
+
+  var played = copy start
+  played.send()
+  for _ in 0..ticks { played.tick() }
+  played.select(selected)
+  played.use_aim(reused)
+  played.take_back()
+  proof_only(identical(played.attempt, start.attempt))
 }
