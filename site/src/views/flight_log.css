@@ -6,7 +6,9 @@ ol { display: grid; align-content: start; gap: 0.4rem; margin: 0; padding: 0; li
 .selected { border-color: white }
 .line { display: flex; justify-content: space-between; align-items: center; gap: 0.4rem }
 label { display: flex; align-items: center; gap: 0.4rem; margin: 0 }
-input { margin: 0 }
+
+/* An entry that the keys reach is scrolled into view along with its radio button. */
+input { margin: 0; scroll-margin-block-end: 8rem }
 
 /* A press anywhere on an entry selects it, except on its button. */
 label::after { content: ""; position: absolute; inset: 0; cursor: pointer }

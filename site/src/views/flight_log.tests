@@ -230,3 +230,26 @@ test "taking a cloud back restores its own aim, whichever was used since" {
   tab.click("Take back")
   expect readings(tab) == ["90°", "50%", "2,400 m"]
 }
+
+test "the keys bring a whole entry into view, and each level's entries keep their own cactuses" {
+  set_time_limit(240s)
+  tab = open_game()
+  tab.resize(1280, 800)
+  play(tab, straight)
+  open_level(tab, 6)
+  player.aim(tab, to_the_others)
+  for _ in 0..3 {
+    for key in ["s", "f", "z"] { tab.press(key) }
+  }
+
+  list = tab.bounding_box(css(".log ol"))
+  tab.focus("Entry 3")
+  for key in ["down", "down", "up", "up"] {
+    tab.press(key)
+    entry = tab.bounding_box(css(".entry.selected"))
+    expect entry.y >= list.y - 1.0 and entry.y + entry.height <= list.y + list.height + 1.0
+  }
+
+  open_level(tab, 1)
+  expect tab.texts(css(".share > *")) == ["Alma", "294 on slopes", "drank 227", "73 short"]
+}
