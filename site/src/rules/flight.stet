@@ -14,12 +14,7 @@ pub fn Flight.new(world: World) -> Flight { Flight { landed: List.filled(world.c
 pub fn Flight.follow(edit self, now: Game, waypoint: Waypoint) {
   require 0 <= waypoint.rain <= now.ground.drops.size and @landed.size == now.world.cactuses.size
   spec rain = now.ground.drops[now.ground.drops.size - waypoint.rain..]
-  claim identical(@track, old @track + [waypoint]) and @landed.size == old @landed.size
-  claim every i in 0..@landed.size {
-    @landed[i]
-      == old @landed[i] + on_slopes_of(now.world.terrain.value, now.world.cactuses, i, rain)
-  }
-
+  claim has_followed(old self, self, now, waypoint)
   claim @landed.sum()
     == old @landed.sum() + on_any_slopes(now.world.terrain.value, now.world.cactuses, rain)
 
@@ -29,6 +24,22 @@ pub fn Flight.follow(edit self, now: Game, waypoint: Waypoint) {
       @landed[index] += 1
     }
   }
+}
+
+// The track has gained the waypoint, and each unit of its rain has been counted where it landed.
+pub spec fn has_followed(before: Flight, after: Flight, now: Game, waypoint: Waypoint) -> Bool {
+  drops = now.ground.drops
+  0 <= waypoint.rain <= drops.size
+    and identical(after.track, before.track + [waypoint])
+    and after.landed.size == before.landed.size
+    and every i, units in after.landed {
+      units - before.landed[i] == on_slopes_of(
+        now.world.terrain.value,
+        now.world.cactuses,
+        i,
+        drops[drops.size - waypoint.rain..],
+      )
+    }
 }
 
 // Since `before`, the game has had only this flight's water. What a cactus has drunk of it, or may
@@ -94,14 +105,19 @@ pub spec fn Report.matches(self, turn: Turn, now: Game) -> Bool {
     }
 }
 
+pub spec fn Report.comes_from(self, flight: Flight) -> Bool {
+  identical(@track, flight.track)
+    and @shares.size == flight.landed.size
+    and every i, share in @shares { share.landed == flight.landed[i] }
+}
+
 // `now` is the game once the water of the turn's cloud has stopped.
 pub fn Flight.report(self, turn: Turn, now: Game) -> Report {
   proved require not now.is_moving()
     and not turn.before.is_moving()
     and now.sent == turn.before.sent + 1
   proved require @accounts_for(turn.before, now)
-  claim result.adds_up() and result.matches(turn, now) and identical(result.track, @track)
-  claim every i, share in result.shares { share.landed == @landed[i] }
+  claim result.adds_up() and result.matches(turn, now) and result.comes_from(self)
 
   before = turn.before
   Report {

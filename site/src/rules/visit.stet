@@ -1,7 +1,7 @@
 // A level as it stands during one visit to the page: the attempt at it, and the log of every try.
 import ./attempt { Attempt, after_sending, after_tick }
 import ./cloud { Shot }
-import ./flight { Flight }
+import ./flight { Flight, has_followed }
 import ./game { World }
 import ./log { FlightLog, is_unaltered }
 
@@ -27,6 +27,11 @@ pub fn Visit.aim(edit self, wanted: Shot) { @attempt.aim(wanted) }
 
 pub fn Visit.send(edit self) {
   claim identical(@attempt.game, after_sending(old @attempt.game, old @attempt.shot))
+  claim if old @attempt.game.phase() == :aiming {
+    @flight.track.is_empty() and every units in @flight.landed { units == 0 }
+  } else {
+    identical(self, old self)
+  }
 
   if @attempt.game.phase() != :aiming { return }
   @attempt.send()
@@ -48,8 +53,16 @@ pub fn Visit.tick(edit self) {
       and entry.number == @log.last_number
       and @attempt.turns.last() is some(turn)
       and entry.report.matches(turn, @attempt.game)
+      and entry.report.comes_from(@flight)
   } else {
     identical(@log, old @log)
+  }
+
+  // The flight counts this tick's rain, and nothing else.
+  claim if old @attempt.game.is_moving() and after_tick(old @attempt.game).1 is some(waypoint) {
+    has_followed(old @flight, @flight, @attempt.game, waypoint)
+  } else {
+    identical(@flight, old @flight)
   }
 
   if not @attempt.game.is_moving() { return }
