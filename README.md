@@ -13,7 +13,7 @@ It's written in Stet, whose pages are experimental. It has only been tried in Ch
 
 Drag on the map or use the sliders to set the heading and the push, choose a height, and send the cloud. The gold dots and the side view forecast its flight as far as the third ridge. Each cactus drinks from the slopes in its own color, and flowers while its total is inside the box on its gauge. Ground that has soaked up its unit turns dark brown, and takes no more.
 
-You can take a cloud back for free. Fewer clouds earn more stars, and the browser keeps your best. Press `?` for the keys, or choose Solution if you're stuck.
+You can take a cloud back for free: the latest with Take back, or any of them from the flight log. Fewer clouds earn more stars, and the browser keeps your best. Press `?` for the keys, or choose Solution if you're stuck.
 
 - A level that's half played waits while you look at another, but a reload ends it.
 - A browser that's killed may lose its latest wins.
@@ -23,11 +23,12 @@ You can take a cloud back for free. Fewer clouds earn more stars, and the browse
 
 Each level has a log. A cloud gets one entry when its water has stopped, whether you watched or skipped, and none if you take it back sooner. Entries are numbered from 1 and listed newest first.
 
-- **An entry** gives the aim, which cloud of the game it was, and where its 1,000 units ended: drunk, soaked in, run off the map or carried off in the cloud. For each cactus it gives the rain that landed on its slopes, what it drank and how it then stood. The places add up to 1,000, match what the cloud added to the gauges and the ledger, and never change. No cactus drinks more than landed on its slopes.
+- **An entry** gives the aim, which cloud of the game it was, and where its 1,000 units ended: drunk, soaked in, run off the map or carried off in the cloud. For each cactus it gives the rain that landed on its slopes, what it drank and how it then stood. The places add up to 1,000, match what the cloud added to the gauges and the ledger when its water stopped, and never change. No cactus drinks more than landed on its slopes.
 - **A miss** is a cloud that no cactus drank from. Its entry names the larger loss: rain that landed on no cactus's slopes, or water that never fell. A tie goes to the first. If some rain did land on a cactus's slopes, it adds that dry ground took it. The banner says the same while another cloud can be sent.
 - **Entries are kept** through Take back, Start over, a win and a look at another level, but not a reload. Those whose clouds are no longer in the game are marked. A level keeps 20, and makes room by dropping the oldest of those. Numbers aren't reused.
-- **One entry is selected,** by pointer or arrow keys, and a new one selects itself. Its whole track and its rain show on the map and in the side view, beside the gold forecast. The side view colors the ground by whose slopes it is.
-- **"Use this aim"** sets the three sliders, while a cloud can be aimed, and sends nothing. Nothing done in the log changes the water, the clouds left or the stars.
+- **One entry is selected,** by pointer or arrow keys, and a new one selects itself. Its whole track and its rain show on the map and in the side view. There the entry and the gold forecast each have their own labeled plot, over their own ground, which is colored by whose slopes it is.
+- **"Use this aim"** sets the three sliders, while a cloud can be aimed, and sends nothing.
+- **"Take this cloud back"** is on each entry whose cloud is in the game, and works whenever no water is moving. The game becomes what it would be if that cloud had never been sent, and the sliders go to its aim. The other clouds keep their order, and the later ones move up a place. The level is then judged as usual, and a win saves the stars for the clouds that remain. No star is ever lost, and on the latest cloud it does just what Take back does. Nothing else in the log changes the water, the clouds left or the stars.
 
 ## Where the brief was silent
 
@@ -40,6 +41,9 @@ Each level has a log. A cloud gets one entry when its water has stopped, whether
 - A cactus's slopes are its roots and all the ground that drains to them. Each unit of rain counts for the cell that it lands on, which may be beside the one under the cloud.
 - The selected entry also shows once a game is over. It gives way to the live track while water is moving. "Use this aim" leaves the selection alone.
 - The banner speaks of the game's latest cloud, whichever entry is selected.
+- When an earlier cloud is taken back, the ground that it dampened is dry again, and takes its share of the later clouds' water. So a cactus can lose more than it drank from that one cloud, just as if the others had been sent again by hand.
+- A cloud that has moved up keeps its entry, with the figures that were logged. The entry shows both its places, and adds a line if its water now ends elsewhere. The banner gives the present figures.
+- "Take this cloud back" leaves the selection alone.
 
 ## The rules that it keeps
 
