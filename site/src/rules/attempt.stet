@@ -64,6 +64,36 @@ pub fn Attempt.take_back(edit self) {
   @shot = turn.shot
 }
 
+// The game as it was once a turn's cloud had had its effect, or as far as that has got.
+pub fn Attempt.game_after(self, index: Size) -> read Game {
+  if index + 1 < @turns.size { @turns[index + 1].before } else { @game }
+}
+
+// Takes back any one cloud, where the first has the index 0. The later ones are sent again, since
+// the ground that it dampened is dry now, and takes some of their water.
+pub fn Attempt.take_back_cloud(edit self, index: Size) {
+  proved require index < @turns.size and not @game.is_moving()
+
+  shots = @turns.map(turn => turn.shot)
+  @game = @turns[index].before
+  @turns.truncate(index)
+  for shot in shots[index + 1..] {
+    // With one cloud fewer no cactus has drunk more, so one is still short and none is flooded.
+    if @game.phase() != :aiming { panic("less water can't end a game sooner") }
+    @turns.push(Turn { before: @game, shot })
+    @game = played_out(@game, shot)
+  }
+
+  @shot = shots[index]
+}
+
+// The game once a cloud has been sent, and all its water has stopped.
+pub fn played_out(take played: Game, shot: Shot) -> Game {
+  played.send(shot)
+  while played.is_moving() { _ = played.tick() }
+  played
+}
+
 pub fn Attempt.start_over(edit self) {
   claim match (old @turns).first() {
     some(turn) => identical(@game, turn.before) and @shot == turn.shot

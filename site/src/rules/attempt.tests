@@ -1,3 +1,4 @@
+import ../levels
 import ./worlds { trough }
 
 type Step = aim(Shot) | send | tick | skip_ahead | take_back | start_over
@@ -52,5 +53,50 @@ test "a game is always as if the clouds that were taken back had never been sent
     }
 
     expect played.game == replayed(world, flights) and played.shot == shot
+  }
+}
+
+fn by_hand(world: World, shots: [Shot]) -> Attempt {
+  var played = Attempt(world, Shot { heading: 90, push: 50, height: 1200 })
+  for shot in shots {
+    played.aim(shot)
+    played.send()
+    while played.game.is_moving() { _ = played.tick() }
+  }
+
+  played
+}
+
+test "a later cloud loses the help of the ground that an earlier one dampened" {
+  straight = Shot { heading: 90, push: 50, height: 1200 }
+  var played = by_hand(levels.all[0].world(), [straight, straight])
+  expect played.game.ground.drunk == [227 + 288]
+  played.take_back_cloud(0)
+  expect played.game.ground.drunk == [227] and played.game.ledger().in_sand == 233
+}
+
+// Shots from all over would seldom share any ground, so these are near a level's solution.
+type Nudge = Int where -6 <= it <= 6
+
+test "taking back any cloud is like sending the others by hand" (
+  level: u8,
+  nudges: [(Nudge, Nudge); 4],
+) {
+  set_time_limit(240s)
+  chosen = levels.all[level % levels.all.size]
+  world = chosen.world()
+  played = by_hand(world, List.filled_by(4, i => {
+    (shot, (turn, drop)) = (chosen.solution[i % chosen.par()], nudges[i])
+    Shot { ..shot, heading: shot.heading + 2 * turn, height: shot.height - 120 + 60 * drop }
+  }))
+
+  for index, turn in played.turns {
+    var others = played.turns.map(each => each.shot), shorter = copy played
+    _ = others.remove(index)
+    shorter.take_back_cloud(index)
+    expected = by_hand(world, others)
+    expect shorter.game == expected.game and shorter.turns == expected.turns
+    expect shorter.shot == turn.shot and shorter.game.sent == played.game.sent - 1
+    for i, units in shorter.game.ground.drunk { expect units <= played.game.ground.drunk[i] }
   }
 }
