@@ -88,6 +88,12 @@ pub fn skip_ahead() {
 
 pub fn take_back() { @current.take_back() }
 
+// The clouds that remain may be a win.
+pub fn take_back_cloud(number: Int) {
+  @current.take_back_cloud(number)
+  record_any_win()
+}
+
 pub fn start_over() { @current.start_over() }
 
 task play {
@@ -109,5 +115,9 @@ task play {
 
 fn tick() {
   @current.tick()
+  record_any_win()
+}
+
+fn record_any_win() {
   if @game.phase() == :won { progress.record_win(@game) }
 }

@@ -20,9 +20,13 @@ pub type FlightLog {
       and every earlier in @entries[..i] { earlier.number < entry.number }
   }
   claim every entry in @entries { entry.report.adds_up() }
-  // Each cloud of the present game still has its entry, and so does the selection.
+  // The game's clouds are in the order that they were sent.
   claim every i, number in @in_game {
-    any entry in @entries { entry.number == number and entry.report.cloud == i + 1 }
+    every earlier in @in_game[..i] { earlier < number }
+  }
+  // Each still has its entry, and so does the selection. A cloud can move up, but never down.
+  claim every i, number in @in_game {
+    any entry in @entries { entry.number == number and entry.report.cloud >= i + 1 }
   }
   claim if @selected is some(number) {
     any entry in @entries { entry.number == number }
@@ -86,6 +90,15 @@ pub fn FlightLog.rewind(edit self, clouds: Size) {
   claim @in_game == (old @in_game)[..min(clouds, old @in_game.size)]
 
   @in_game.truncate(clouds)
+}
+
+// The cloud at this index has left the game, and the later ones have moved up.
+pub fn FlightLog.withdraw(edit self, index: Size) {
+  proved require index < @in_game.size
+  claim identical(self, FlightLog { ..old self, in_game: @in_game })
+  claim @in_game == (old @in_game)[..index] + (old @in_game)[index + 1..]
+
+  _ = @in_game.remove(index)
 }
 
 // Does nothing unless there's such an entry.

@@ -46,6 +46,18 @@ test "a new entry selects itself, even when it pushes out the one that was selec
   expect log.selected == 21 and log.entry(1) is none
 }
 
+test "a full log spares the entry of a cloud that has moved up, and not the one that left" {
+  var log = FlightLog()
+  for _ in 0..3 { add_cloud(edit log) }
+  log.withdraw(1)
+  for _ in 0..18 {
+    add_cloud(edit log)
+    log.rewind(2)
+  }
+
+  expect numbers(log) == [1] + List.filled_by(19, i => 3 + i) and log.in_game == [1, 3]
+}
+
 test "no level has enough clouds to fill its log" {
   expect levels.all[each(0..levels.all.size)].world().cloud_count < capacity
 }

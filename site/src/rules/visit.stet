@@ -80,6 +80,14 @@ pub fn Visit.take_back(edit self) {
   @log.rewind(@attempt.game.sent)
 }
 
+// Does nothing while water is moving, or if the entry's cloud isn't in the game.
+pub fn Visit.take_back_cloud(edit self, number: Int) {
+  if @attempt.game.is_moving() { return }
+  index = @log.in_game.find(number) else return
+  @attempt.take_back_cloud(index)
+  @log.withdraw(index)
+}
+
 pub fn Visit.start_over(edit self) {
   claim if (old @attempt.turns).first() is some(turn) {
     identical(@attempt.game, turn.before) and @attempt.shot == turn.shot

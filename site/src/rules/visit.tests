@@ -4,7 +4,16 @@ import ./flight { Report, Share }
 import ./game { Game, Waypoint }
 import ./log { Entry }
 
-type Step = aim(Shot) | send | tick | skip_ahead | take_back | start_over | select(u8)
+type Step =
+  | aim(Shot)
+  | send
+  | tick
+  | skip_ahead
+  | take_back
+  | take_back_cloud(u8)
+  | start_over
+  | select(u8)
+
 type Steps = List<Step> where it.size <= 12
 
 // Flies a cloud with no log, and counts its rain by the colors on the map.
@@ -62,6 +71,10 @@ test "the log has an entry for just the clouds whose water stopped" (steps: Step
         played.take_back()
         _ = clouds.pop()
         coming = none
+      }
+      :take_back_cloud(number) => {
+        played.take_back_cloud(number % 4)
+        if coming is none { clouds.retain(other => other != some(Int(number % 4))) }
       }
       :start_over => {
         played.start_over()

@@ -8,14 +8,14 @@ ol { display: grid; align-content: start; gap: 0.4rem; margin: 0; padding: 0; li
 label { display: flex; align-items: center; gap: 0.4rem; margin: 0 }
 
 /* An entry that the keys reach is scrolled into view along with its radio button. */
-input { margin: 0; scroll-margin-block-end: 8rem }
+input { margin: 0; scroll-margin-block-end: 10rem }
 
-/* A press anywhere on an entry selects it, except on its button. */
+/* A press anywhere on an entry selects it, except on its buttons. */
 label::after { content: ""; position: absolute; inset: 0; cursor: pointer }
-button { position: relative; flex: none; height: 1.5rem; min-height: 0; padding-inline: 0.4rem; font-size: 0.75rem }
+button { position: relative; flex: none; margin-inline-start: auto; height: 1.5rem; min-height: 0; padding-inline: 0.4rem; font-size: 0.75rem }
 .name, .aim { font-size: 0.85rem }
 .aim { color: var(--water) }
-.gone .which { font-style: italic }
+.gone .which, .moved { font-style: italic }
 ul { display: grid; grid-template-columns: repeat(4, auto); justify-content: space-between; column-gap: 0.3rem; margin: 0; padding: 0 }
 .share { display: grid; grid-column: 1 / -1; grid-template-columns: subgrid; margin: 0 }
 .share span { text-align: end }

@@ -28,12 +28,13 @@ pub view Log() {
 }
 
 view Card(entry: Entry) {
-  live is_in_game = session.log.in_game.has(entry.number)
+  live place = session.log.in_game.find(entry.number).map(index => index + 1)
   live is_selected = session.log.selected == entry.number
 
   (report, shot) = (entry.report, entry.report.shot)
 
-  <li class="entry" class.gone={not @is_in_game} class.selected={@is_selected}>
+  // The tabindex keeps the focus here when the button that had it goes.
+  <li class="entry" class.gone={@place is none} class.selected={@is_selected} tabindex="-1">
     <div class="line">
       <label>
         <input
@@ -48,8 +49,8 @@ view Card(entry: Entry) {
     </div>
     <div class="line">
       <span class="which">
-        if @is_in_game {
-          "Cloud {report.cloud} of this game"
+        if @place is some(place) {
+          "Cloud {place} of this game"
         } else {
           "Cloud {report.cloud}, no longer in the game"
         }
@@ -63,6 +64,19 @@ view Card(entry: Entry) {
         "Use this aim"
       </button>
     </div>
+    if @place is some(place) {
+      <div class="line">
+        if place != report.cloud { <span class="moved">"Logged as cloud {report.cloud}"</span> }
+        <button
+          class="small"
+          aria-label="Take this cloud back, from entry {entry.number}"
+          disabled={session.game.is_moving()}
+          on.click={session.take_back_cloud(entry.number)}
+        >
+          "Take this cloud back"
+        </button>
+      </div>
+    }
     <ul>
       for index, share in report.shares key index {
         cactus = session.world.cactuses[index]

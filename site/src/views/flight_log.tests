@@ -170,7 +170,7 @@ test "one entry is selected, by pointer or keyboard, and that changes nothing el
   for shot in [straight, too_high] { play(tab, shot) }
   before = (stakes(tab), readings(tab), message(tab))
   expect selected(tab) == ["Entry 2"]
-  tab.point_at(css(".entry:last-child"), 200.0, 70.0)
+  tab.point_at(css(".entry:last-child"), 200.0, 100.0)
   tab.pointer_down()
   tab.pointer_up()
   expect selected(tab) == ["Entry 1"]

@@ -1,0 +1,167 @@
+// Taking a cloud back from the flight log, as a player does it.
+import test_tabs { BrowserTab, css, open_blank_tab, wait }
+import ./player { message, open_game, open_level, play, readings }
+import ./rules/cloud { Shot }
+
+with test_tabs
+
+const straight = Shot { heading: 90, push: 50, height: 1200 }
+const too_high = Shot { heading: 90, push: 50, height: 2400 }
+const to_alma = Shot { heading: 64, push: 30, height: 1500 }
+
+fn button(entry: Int) -> Text { "Take this cloud back, from entry {entry}" }
+
+// The clouds that are left, each cactus's total, and then the water soaked in and off the map.
+fn standing(tab: BrowserTab) -> List<Text> {
+  tab.texts(css(".clouds-left, .amount b")) + tab.texts(css(".ledger dd"))[3..]
+}
+
+fn stars(tab: BrowserTab, level: Int) -> Text {
+  tab.texts(css("[role=tab]:nth-child({level}) .earned")).join("")
+}
+
+fn after_playing(level: Int, shots: [Shot]) -> BrowserTab {
+  tab = open_game()
+  open_level(tab, level)
+  for shot in shots { play(tab, shot) }
+  tab
+}
+
+test "taking back a wasted cloud earns and saves another star" {
+  set_time_limit(120s)
+  tab = after_playing(1, [too_high, to_alma])
+  expect stars(tab, 1) == "★★"
+  tab.click(button(1))
+  expect message(tab) == "The desert is in flower, with 1 cloud."
+  expect tab.texts(css(".reward .earned")) == ["★★★"] and stars(tab, 1) == "★★★"
+  expect standing(tab) == ["2 of 3 left", "368", "284", "348"] and tab.is_visible("1,000 sent")
+  tab.reload()
+  expect stars(tab, 1) == "★★★"
+}
+
+test "the cloud's water goes, its entry stays, and the later cloud moves up" {
+  set_time_limit(120s)
+  tab = after_playing(6, [
+    Shot { heading: 106, push: 40, height: 1500 },
+    Shot { heading: 30, push: 40, height: 1600 },
+  ])
+  expect tab.texts(css(".amount b")) == ["0", "272", "478"] and tab.count(css(".moved")) == 0
+  tab.click(button(1))
+  expect standing(tab) == ["3 of 4 left", "0", "272", "0", "128", "600"]
+  expect readings(tab) == ["106°", "40%", "1,500 m"]
+  expect tab.texts(css(".which, .moved"))
+    == ["Cloud 1 of this game", "Logged as cloud 2", "Cloud 1, no longer in the game"]
+  expect tab.is_visible(button(2)) and not tab.is_visible(button(1))
+  expect tab.is_checked("Entry 2")
+}
+
+test "taking back an earlier cloud can undo a flood" {
+  set_time_limit(120s)
+  tab = after_playing(4, [
+    Shot { heading: 120, push: 100, height: 1600 },
+    Shot { heading: 140, push: 100, height: 1200 },
+  ])
+  expect tab.texts(css(".gauge.flooded .amount b")) == ["246"]
+  tab.click(button(1))
+  expect standing(tab) == ["3 of 4 left", "0", "72", "96", "832"]
+  expect tab.is_enabled("Send the cloud")
+}
+
+test "a level that's won no longer keeps its stars" {
+  set_time_limit(120s)
+  tab = after_playing(4, [
+    Shot { heading: 138, push: 90, height: 1200 },
+    Shot { heading: 42, push: 40, height: 1700 },
+  ])
+  expect tab.texts(css(".reward .earned")) == ["★★★"]
+  tab.click(button(1))
+  expect standing(tab) == ["3 of 4 left", "185", "0", "58", "757"]
+  expect tab.is_enabled("Send the cloud") and tab.count(css(".reward")) == 0
+  expect stars(tab, 4) == "★★★"
+  tab.reload()
+  expect stars(tab, 4) == "★★★"
+}
+
+test "Take back then goes through the clouds that remain, from the latest" {
+  set_time_limit(120s)
+  tab = after_playing(1, [straight, too_high, Shot { heading: 30, push: 100, height: 2400 }])
+  expect tab.is_visible("0 of 3 left")
+  tab.click(button(2))
+  expect standing(tab) == ["1 of 3 left", "227", "233", "1,540"]
+  expect readings(tab) == ["90°", "50%", "2,400 m"]
+  tab.click("Take back")
+  expect standing(tab) == ["2 of 3 left", "227", "233", "540"]
+  expect readings(tab) == ["30°", "100%", "2,400 m"]
+  expect tab.texts(css(".gone .name")) == ["Entry 3", "Entry 2"]
+  tab.click("Take back")
+  expect standing(tab) == ["3 of 3 left", "0", "0", "0"] and tab.is_visible("0 sent")
+}
+
+test "the button waits for the water to stop, and on the latest cloud is just like Take back" {
+  set_time_limit(120s)
+  var screens = List<Text>()
+  tab = open_game()
+  for control in [button(2), "Take back"] {
+    tab.reload()
+    play(tab, straight)
+    player.aim(tab, too_high)
+    tab.click("Send the cloud")
+    wait(1s)
+    expect tab.is_disabled(button(1))
+    tab.click("Skip ahead")
+    tab.click(control)
+    expect standing(tab) == ["2 of 3 left", "227", "233", "540"]
+    screens.push(tab.screen())
+  }
+
+  expect screens[0] == screens[1]
+}
+
+test "a flood can turn into a win, and Start over then takes the clouds that remain" {
+  set_time_limit(120s)
+  tab = after_playing(1, [straight, to_alma])
+  expect tab.count(css(".gauge.flooded")) == 1 and stars(tab, 1) == ""
+  tab.click(button(1))
+  expect standing(tab) == ["2 of 3 left", "368", "284", "348"] and stars(tab, 1) == "★★★"
+  tab.click("Start over")
+  expect standing(tab) == ["3 of 3 left", "0", "0", "0"]
+  expect readings(tab) == ["64°", "30%", "1,500 m"] and tab.count(css(".gone")) == 2
+}
+
+test "the keys reach the button, and keep their place when it goes" {
+  set_time_limit(120s)
+  tab = after_playing(1, [straight, too_high, too_high])
+  tab.resize(1280, 800)
+  expect tab.bounding_box(css(".map")).width == 960.0
+  tab.focus("Entry 3")
+  for key in ["tab", "tab"] { tab.press(key) }
+  expect tab.is_focused(button(2))
+  tab.press("enter")
+  expect tab.texts(css(".gone .name")) == ["Entry 2"] and tab.is_focused(css(".gone"))
+  for key in ["tab", "tab", "tab", "space"] { tab.press(key) }
+  expect tab.texts(css(".gone .name")) == ["Entry 2", "Entry 1"]
+  controls = tab.bounding_box(css(".controls"))
+  expect controls.y >= 0.0 and tab.bounding_box(css(".map")).width == 960.0
+}
+
+test "a double click takes back one cloud" {
+  set_time_limit(120s)
+  tab = after_playing(1, [straight, too_high, too_high])
+  tab.resize(1366, 625)
+  tab.double_click(button(2))
+  expect tab.texts(css(".gone .name")) == ["Entry 2"]
+}
+
+test "a finger can take a cloud back" {
+  set_time_limit(120s)
+  tab = open_blank_tab()
+  tab.add_touch_screen()
+  tab.resize(390, 800)
+  tab.visit("/")
+  tab.set_frame_rate(4)
+  for shot in [too_high, straight] { play(tab, shot) }
+  expect tab.bounding_box(button(1)).height >= 32.0
+  tab.tap(button(1))
+  expect standing(tab) == ["2 of 3 left", "227", "233", "540"]
+  expect not tab.overflows_horizontally(css("html"))
+}
