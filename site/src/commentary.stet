@@ -50,6 +50,20 @@ pub fn why_missed(cactuses: [Cactus], report: Report) -> Text? {
   "No water reached a cactus. {loss}.{dry_ground}"
 }
 
+// Returns none if a cloud's water still ends where its entry says.
+pub fn what_changed(cactuses: [Cactus], logged: Report, present: Report) -> Text? {
+  var parts = List<Text>()
+  for index, share in present.shares {
+    if share.drunk != logged.shares[index].drunk {
+      parts.push("{cactuses[index].name} drank {share.drunk.with_commas()}")
+    }
+  }
+
+  if present.soaked_in != logged.soaked_in { parts.push("{present.soaked_in.with_commas()} soaked in") }
+  if present.ran_off != logged.ran_off { parts.push("{present.ran_off.with_commas()} ran off") }
+  if parts.is_empty() { none } else { "Now, on drier ground: {parts.join(", ")}." }
+}
+
 fn flooded_names(now: Game) -> Text {
   var names = List<Text>()
   for index, stage in now.stages() {

@@ -3,6 +3,7 @@ import ./levels
 import ./picture/survey { Survey }
 import ./progress
 import ./rules/cloud { Shot }
+import ./rules/flight { Report }
 import ./rules/visit { Visit }
 
 const milliseconds_per_tick = 50.0
@@ -45,6 +46,8 @@ pub live next_level: Int? = if @level_index + 1 < levels.all.size {
 
 // The page shows the open level's title and par beside the game, so the two have to agree.
 tested claim @world.title == @level.title and @world.cactuses == @level.cactuses
+
+pub fn present_report(number: Int) -> Report? { @current.present_report(number) }
 
 pub fn open_level(index: Int) {
   if index == @level_index { return }

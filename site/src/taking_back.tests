@@ -52,7 +52,7 @@ test "the cloud's water goes, its entry stays, and the later cloud moves up" {
   expect tab.texts(css(".which, .moved"))
     == ["Cloud 1 of this game", "Logged as cloud 2", "Cloud 1, no longer in the game"]
   expect tab.is_visible(button(2)) and not tab.is_visible(button(1))
-  expect tab.is_checked("Entry 2")
+  expect tab.is_checked("Entry 2") and tab.count(css(".change")) == 0
 }
 
 test "taking back an earlier cloud can undo a flood" {
@@ -126,6 +126,26 @@ test "a flood can turn into a win, and Start over then takes the clouds that rem
   tab.click("Start over")
   expect standing(tab) == ["3 of 3 left", "0", "0", "0"]
   expect readings(tab) == ["64°", "30%", "1,500 m"] and tab.count(css(".gone")) == 2
+}
+
+test "a cloud that now falls on dry ground says so, and its entry's figures stay" {
+  set_time_limit(120s)
+  tab = after_playing(1, [straight, straight])
+  figures = css(".entry:first-child :is(.share, .places)")
+  logged = tab.texts(figures)
+  expect logged[0].contains("drank 288") and tab.count(css(".change")) == 0
+  tab.click(button(1))
+  expect standing(tab) == ["2 of 3 left", "227", "233", "540"] and tab.texts(figures) == logged
+  expect message(tab) == "Alma drank 227 from that cloud."
+  note = "Now, on drier ground: Alma drank 227, 233 soaked in, 479 ran off."
+  expect tab.texts(css(".change")) == [note]
+
+  // The next cloud's entry starts from the game as it is now.
+  play(tab, straight)
+  expect tab.texts(figures) == logged and tab.texts(css(".change")) == [note]
+  expect tab.texts(css(".which"))[..2] == ["Cloud 2 of this game", "Cloud 1 of this game"]
+  tab.click("Start over")
+  expect tab.count(css(".change, .moved")) == 0
 }
 
 test "the keys reach the button, and keep their place when it goes" {

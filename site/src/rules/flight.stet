@@ -119,6 +119,16 @@ pub fn Flight.report(self, turn: Turn, now: Game) -> Report {
   proved require @accounts_for(turn.before, now)
   claim result.adds_up() and result.matches(turn, now) and result.comes_from(self)
 
+  @tally(turn, now)
+}
+
+// The same flight's report in another game, where its water may have ended elsewhere. The track and
+// the rain don't depend on what other clouds have done.
+pub fn Report.restated(self, turn: Turn, now: Game) -> Report {
+  Flight { track: @track, landed: @shares.map(share => share.landed) }.tally(turn, now)
+}
+
+fn Flight.tally(self, turn: Turn, now: Game) -> Report {
   before = turn.before
   Report {
     shot: turn.shot,

@@ -54,8 +54,6 @@ pub fn FlightLog.entry(self, number: Int) -> read Entry? {
   @entries.first_where(entry => entry.number == number)
 }
 
-pub fn FlightLog.latest_in_game(self) -> Report? { @entry(try @in_game.last())?.report }
-
 pub fn FlightLog.selected_track(self) -> List<Waypoint> {
   number = @selected else return []
   entry = @entry(number) else panic("the selected entry is always in the log")

@@ -1,7 +1,7 @@
 // A level as it stands during one visit to the page: the attempt at it, and the log of every try.
 import ./attempt { Attempt, after_sending, after_tick }
 import ./cloud { Shot }
-import ./flight { Flight, has_followed }
+import ./flight { Flight, Report, has_followed }
 import ./game { World }
 import ./log { FlightLog, is_unaltered }
 
@@ -21,6 +21,14 @@ pub type Visit {
 
 pub fn Visit.new(take world: World, shot: Shot) -> Visit {
   Visit { flight: Flight(world), attempt: Attempt(world, shot), log: FlightLog() }
+}
+
+// What an entry's cloud adds to the game as it is now, if it's in the game. That can differ from
+// the entry once an earlier cloud has been taken back.
+pub fn Visit.present_report(self, number: Int) -> Report? {
+  index = try @log.in_game.find(number)
+  entry = @log.entry(number) else panic("each cloud of the game has its entry")
+  entry.report.restated(@attempt.turns[index], @attempt.game_after(index))
 }
 
 pub fn Visit.aim(edit self, wanted: Shot) { @attempt.aim(wanted) }

@@ -96,4 +96,20 @@ test "the log has an entry for just the clouds whose water stopped" (steps: Step
     expect played.log.entries == entries and played.log.selected == selected
     expect played.log.in_game == clouds.filter_map(number => number)
   }
+
+  // However the game was reached, each of its clouds adds what it would if they were sent by hand.
+  for number in 1..=entries.size {
+    index = clouds.find(some(number)) else {
+      expect played.present_report(number) is none
+      continue
+    }
+
+    var before = Game(world)
+    for earlier in clouds[..index].filter_map(each => each) {
+      before.send(entries[earlier - 1].report.shot)
+      while before.is_moving() { _ = before.tick() }
+    }
+
+    expect played.present_report(number) == replayed(before, land, entries[number - 1].report.shot)
+  }
 }

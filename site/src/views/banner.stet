@@ -5,8 +5,13 @@ import ../rules/grid { Vector }
 import ../session
 import ./level_picker { Stars }
 
-live message =
-  commentary.describe(session.game, session.log.latest_in_game()) else session.level.advice
+live latest = if session.log.in_game.last() is some(number) {
+  session.present_report(number)
+} else {
+  none
+}
+
+live message = commentary.describe(session.game, @latest) else session.level.advice
 
 pub view Banner() {
   <div class="banner {session.phase.name}">

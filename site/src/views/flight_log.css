@@ -23,6 +23,7 @@ strong, .flowering { color: var(--petals) }
 .flooded { color: var(--flood) }
 .entry p { margin: 0 }
 .miss { color: #ffe0ae }
+.change { color: var(--water) }
 
 /* The entries scroll in the room that's left, so the controls stay where they are. */
 @media (min-width: 56rem) {

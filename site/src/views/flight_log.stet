@@ -29,6 +29,12 @@ pub view Log() {
 
 view Card(entry: Entry) {
   live place = session.log.in_game.find(entry.number).map(index => index + 1)
+  live change = if session.present_report(entry.number) is some(present) {
+    commentary.what_changed(session.world.cactuses, entry.report, present)
+  } else {
+    none
+  }
+
   live is_selected = session.log.selected == entry.number
 
   (report, shot) = (entry.report, entry.report.shot)
@@ -95,6 +101,7 @@ view Card(entry: Entry) {
     if commentary.why_missed(session.world.cactuses, report) is some(reason) {
       <p class="miss">{reason}</p>
     }
+    if @change is some(change) { <p class="change">{change}</p> }
   </li>
 }
 
