@@ -59,7 +59,10 @@ pub fn what_changed(cactuses: [Cactus], logged: Report, present: Report) -> Text
     }
   }
 
-  if present.soaked_in != logged.soaked_in { parts.push("{present.soaked_in.with_commas()} soaked in") }
+  if present.soaked_in != logged.soaked_in {
+    parts.push("{present.soaked_in.with_commas()} soaked in")
+  }
+
   if present.ran_off != logged.ran_off { parts.push("{present.ran_off.with_commas()} ran off") }
   if parts.is_empty() { none } else { "Now, on drier ground: {parts.join(", ")}." }
 }

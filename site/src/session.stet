@@ -10,7 +10,7 @@ const milliseconds_per_tick = 50.0
 const opening_shot = Shot { heading: 90, push: 50, height: 1200 }
 
 // The forecast stops at about the third ridge, and the rest is left to the player's eye.
-const forecast_column = 70.0
+pub const forecast_column = 70.0
 
 pub var level_index: Int = progress.first_unfinished() else 0
 pub live level = levels.all[@level_index]

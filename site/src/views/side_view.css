@@ -1,8 +1,11 @@
 .side-view { display: flex; flex-direction: column; height: clamp(6rem, 15dvh, 10rem); margin: 0 1rem 0.6rem }
 
-/* The words are all outside the plot, where no flight can cross them. */
+/* The words are outside the plots or along their tops, where no flight can cross them. */
 .caption { display: flex; flex-wrap: wrap; justify-content: space-between; gap: 0 1rem; font-size: 0.75rem; line-height: 1rem }
-.plot { position: relative; flex: 1; margin-right: 2.8rem; border-bottom: 2px solid #9b5a40 }
+.plots { position: relative; display: flex; flex: 1; gap: 0.6rem; margin: 0.1rem 2.8rem 0 0 }
+.plot { --line: white; position: relative; flex-basis: 0; border-bottom: 2px solid #9b5a40; border-radius: 0.4rem 0.4rem 0 0; background: #ffffff10 }
+.forecast { --line: #ffe08a }
+.whose { position: absolute; inset: 0.1rem auto auto 0.4rem; color: var(--line); font-size: 0.75rem; font-weight: 700; line-height: 1; white-space: nowrap }
 svg { position: absolute; width: 100%; height: 100% }
 svg * { vector-effect: non-scaling-stroke }
 p, .mark { margin: 0; color: var(--haze) }
@@ -14,14 +17,7 @@ b { margin-inline-end: 0.3rem; color: var(--foreground) }
 .ground { fill: #9b5a40 }
 .slopes { fill: color-mix(in srgb, var(--petals) 75%, var(--night)) }
 .rain { stroke: #3aaef8 }
-.flight { fill: none; stroke: white; stroke-width: 2.5; stroke-linecap: round; stroke-linejoin: round }
-.forecast .flight { stroke: #ffe08a }
-
-/* The selected entry lies over the forecast, which shows through it. */
-.remembered .ground { fill-opacity: 0.35; stroke: #d9a183 }
-.remembered .slopes { fill-opacity: 0.5; stroke: var(--petals) }
-.remembered .rain { stroke: #d6f4ff; stroke-dasharray: 2 3 }
-.remembered .flight { stroke-dasharray: 5 6 }
+.flight { fill: none; stroke: var(--line); stroke-width: 2.5; stroke-linecap: round; stroke-linejoin: round }
 
 /* Here the caption takes two lines, and keeps them so that the plot doesn't jump. */
 @media (width < 36rem) {

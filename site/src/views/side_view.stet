@@ -9,38 +9,60 @@ import ../session
 // The drawing is measured in cells across, and in meters up.
 const top = 3200
 
-live route = if session.is_aiming { session.forecast } else { session.trail }
+// The forecast's plot is cut off a little past its end when it has to share the room.
+const forecast_width = session.forecast_column + 2.0
 
-// While the next cloud is aimed, the selected entry's flight shows along with the forecast.
-live remembered: List<Waypoint> = if session.is_aiming { session.trail } else { [] }
+// A cloud whose water is moving has the view to itself.
+live entry: Int? = if session.game.is_moving() { none } else { session.log.selected }
 
 pub view SideView() {
   <section class="side-view">
     <div class="caption">
       <p><b>"From the side"</b>" The cloud rains wherever the ground lifts it."</p>
-      if session.is_aiming and not @route.is_empty() {
-        kept = full_load - @route.sum(waypoint => waypoint.rain)
+      if session.is_aiming and not session.forecast.is_empty() {
+        kept = full_load - session.forecast.sum(waypoint => waypoint.rain)
         <span class="kept">"Forecast ends with {kept.with_commas()} aboard"</span>
       }
     </div>
-    <div class="plot">
+    // Two flights cross different ground, so each has a plot of its own, at the same scale.
+    <div class="plots">
       <span class="mark" style.bottom="{100 * 1000 / top}%">"1,000 m"</span>
       <span class="mark" style.bottom="{100 * 2000 / top}%">"2,000 m"</span>
-      <svg
-        viewBox="0 0 {camera.last_column} {top}"
-        preserveAspectRatio="none"
-        role="img"
-        aria-label="The cloud's height, and the ground below it"
-      >
-        <path class="levels" d="M0 {top - 1000}h120 M0 {top - 2000}h120"/>
-        if session.is_aiming and @route.last() is some(last) {
-          <path class="forecast-end" d="M{last.position.x} 0v{top}"/>
-        }
-        <g class="current" class.forecast={session.is_aiming}><Flight route={@route}/></g>
-        <g class="remembered"><Flight route={@remembered}/></g>
-      </svg>
+      if @entry is some(number) {
+        <Plot kind={:remembered} name="Entry {number}" route={session.trail}/>
+      }
+      if session.is_aiming {
+        <Plot
+          kind={:forecast}
+          name="Forecast"
+          route={session.forecast}
+          width={if @entry is none { camera.last_column } else { forecast_width }}
+        />
+      } else if session.game.is_moving() {
+        <Plot kind={:moving} name="This cloud" route={session.trail}/>
+      }
     </div>
   </section>
+}
+
+type Kind = remembered | forecast | moving
+
+view Plot(kind: Kind, name: Str, route: List<Waypoint>, width: F64 = camera.last_column) {
+  <div class="plot {kind.name}" class.current={kind != :remembered} style.flex-grow="{width}">
+    <svg
+      viewBox="0 0 {width} {top}"
+      preserveAspectRatio="none"
+      role="img"
+      aria-label="{name}: the cloud's height, and the ground below it"
+    >
+      <path class="levels" d="M0 {top - 1000}h120 M0 {top - 2000}h120"/>
+      if kind == :forecast and route.last() is some(last) {
+        <path class="forecast-end" d="M{last.position.x} 0v{top}"/>
+      }
+      <Flight route={route}/>
+    </svg>
+    <span class="whose">{name}</span>
+  </div>
 }
 
 view Flight(route: List<Waypoint>) {

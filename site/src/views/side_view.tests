@@ -109,7 +109,7 @@ test "no flight can cross a label" {
   player.play(tab, Shot { heading: 90, push: 50, height: 1200 })
   for (width, height) in [(1280, 800), (900, 625), (390, 800)] {
     tab.resize(width, height)
-    plot = tab.bounding_box(css(".side-view svg"))
+    plot = tab.bounding_box(css(".current svg"))
     for text in ["1,000 m", "2,000 m"] {
       mark = tab.bounding_box(css(".mark", text: text))
       expect plot.x + plot.width < mark.x and mark.x + mark.width < F64(width)
@@ -118,4 +118,34 @@ test "no flight can cross a label" {
     kept = tab.bounding_box(css(".kept"))
     expect kept.y + kept.height <= plot.y
   }
+}
+
+test "an entry and the forecast have separate plots, which say whose they are" {
+  set_time_limit(120s)
+  tab = open_game()
+  player.open_level(tab, 6)
+  expect tab.texts(css(".whose")) == ["Forecast"]
+  player.play(tab, Shot { heading: 48, push: 80, height: 1400 })
+  tab.type("Heading", "100")
+  expect tab.texts(css(".remembered .whose, .forecast .whose")) == ["Entry 1", "Forecast"]
+  for (width, height) in [(1280, 800), (1366, 625), (390, 800)] {
+    tab.resize(width, height)
+    (flown, coming) = (tab.bounding_box(css(".remembered")), tab.bounding_box(css(".current")))
+    expect flown.x + flown.width < coming.x
+      and flown.y == coming.y
+      and flown.height == coming.height
+    expect (flown.width / 119.0).is_near(coming.width / 72.0, 0.01)
+  }
+
+  // The highest flight passes under the label.
+  tab.type("Height", "2400")
+  tab.resize(1366, 625)
+  label = tab.bounding_box(css(".current .whose"))
+  expect label.y + label.height < tab.bounding_box(css(".current .flight")).y
+
+  player.aim(tab, Shot { heading: 106, push: 40, height: 1500 })
+  tab.click("Send the cloud")
+  expect tab.texts(css(".whose")) == ["This cloud"]
+  tab.click("Skip ahead")
+  expect tab.texts(css(".whose")) == ["Entry 2"] and tab.count(css(".flight")) == 1
 }
