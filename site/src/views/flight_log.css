@@ -33,5 +33,5 @@ strong, .flowering { color: var(--petals) }
 
 @media (width < 56rem) {
   .entry { font-size: 0.8rem }
-  button { height: 2rem; padding-inline: 0.7rem }
+  button { height: 2rem; margin-bottom: 0.3rem; padding-inline: 0.7rem }
 }
