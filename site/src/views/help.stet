@@ -33,6 +33,11 @@ pub view Help(on.close) {
         "A level keeps {log.capacity} entries until you reload, even for clouds that you take back. "
         "Select one to see its track in white, or choose “Use this aim” to set the sliders from it."
       </li>
+      <li>
+        <b>"Change your mind. "</b>
+        "“Take this cloud back”, in the log, removes any one cloud from the game, and the others stay. "
+        "The ground that it dampened dries out, so less of their water may get through."
+      </li>
     </ol>
     <shortcuts.Sheet class="wide-only" commands={commands.all}/>
     <footer><button class="primary" on.click={on.close()}>"Close"</button></footer>

@@ -58,4 +58,5 @@ test "the help explains the flight log" {
   tab = open_game()
   tab.click("How to play")
   expect tab.has_text(css("dialog"), "A level keeps 20 entries until you reload")
+  expect tab.has_text(css("dialog"), "“Take this cloud back”, in the log, removes any one cloud")
 }
