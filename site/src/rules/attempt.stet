@@ -73,6 +73,7 @@ pub fn Attempt.game_after(self, index: Size) -> read Game {
 // the ground that it dampened is dry now, and takes some of their water.
 pub fn Attempt.take_back_cloud(edit self, index: Size) {
   proved require index < @turns.size and not @game.is_moving()
+  claim has_taken_back(old self, self, index)
 
   shots = @turns.map(turn => turn.shot)
   @game = @turns[index].before
@@ -87,8 +88,27 @@ pub fn Attempt.take_back_cloud(edit self, index: Size) {
   @shot = shots[index]
 }
 
+// The game is as if that cloud had never been sent. The earlier turns are untouched, and each later
+// cloud has flown with its own aim, in order, from the game that the one before it left.
+pub spec fn has_taken_back(before: Attempt, after: Attempt, index: Size) -> Bool {
+  (was, turns) = (before.turns, after.turns)
+  index < was.size
+    and turns.size == was.size - 1
+    and after.shot == was[index].shot
+    and not after.game.is_moving()
+    and identical(turns[..index], was[..index])
+    and identical(turns.get(index)?.before else after.game, was[index].before)
+    and every i in index..turns.size {
+      turns[i].shot == was[i + 1].shot
+        and identical(after.game_after(i), played_out(turns[i].before, turns[i].shot))
+    }
+}
+
 // The game once a cloud has been sent, and all its water has stopped.
 pub fn played_out(take played: Game, shot: Shot) -> Game {
+  claim not result.is_moving() and identical(result.world, old played.world)
+  claim if old played.phase() == :aiming { result.sent == old played.sent + 1 }
+
   played.send(shot)
   while played.is_moving() { _ = played.tick() }
   played

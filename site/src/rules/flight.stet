@@ -125,6 +125,9 @@ pub fn Flight.report(self, turn: Turn, now: Game) -> Report {
 // The same flight's report in another game, where its water may have ended elsewhere. The track and
 // the rain don't depend on what other clouds have done.
 pub fn Report.restated(self, turn: Turn, now: Game) -> Report {
+  require @shares.size == now.ground.drunk.size and @shares.size == turn.before.ground.drunk.size
+  claim result.matches(turn, now)
+
   Flight { track: @track, landed: @shares.map(share => share.landed) }.tally(turn, now)
 }
 

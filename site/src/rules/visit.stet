@@ -1,5 +1,5 @@
 // A level as it stands during one visit to the page: the attempt at it, and the log of every try.
-import ./attempt { Attempt, after_sending, after_tick }
+import ./attempt { Attempt, after_sending, after_tick, has_taken_back }
 import ./cloud { Shot }
 import ./flight { Flight, Report, has_followed }
 import ./game { World }
@@ -26,6 +26,13 @@ pub fn Visit.new(take world: World, shot: Shot) -> Visit {
 // What an entry's cloud adds to the game as it is now, if it's in the game. That can differ from
 // the entry once an earlier cloud has been taken back.
 pub fn Visit.present_report(self, number: Int) -> Report? {
+  claim (result is none) == not @log.in_game.has(number)
+  claim every index, each in @log.in_game {
+    if each == number and result is some(report) {
+      report.matches(@attempt.turns[index], @attempt.game_after(index))
+    }
+  }
+
   index = try @log.in_game.find(number)
   entry = @log.entry(number) else panic("each cloud of the game has its entry")
   entry.report.restated(@attempt.turns[index], @attempt.game_after(index))
@@ -90,6 +97,20 @@ pub fn Visit.take_back(edit self) {
 
 // Does nothing while water is moving, or if the entry's cloud isn't in the game.
 pub fn Visit.take_back_cloud(edit self, number: Int) {
+  claim if old @attempt.game.is_moving() or not (old @log.in_game).has(number) {
+    identical(self, old self)
+  }
+
+  claim every index, each in old @log.in_game {
+    if each == number and not old @attempt.game.is_moving() {
+      has_taken_back(old @attempt, @attempt, index)
+        and @log.in_game == (old @log.in_game)[..index] + (old @log.in_game)[index + 1..]
+    }
+  }
+
+  claim not @log.in_game.has(number) or old @attempt.game.is_moving()
+  claim @log.selected == old @log.selected
+
   if @attempt.game.is_moving() { return }
   index = @log.in_game.find(number) else return
   @attempt.take_back_cloud(index)
@@ -137,4 +158,17 @@ pub fn is_undone(start: Visit, ticks: Size, selected: Int, reused: Int) -> Proof
   played.use_aim(reused)
   played.take_back()
   proof_only(identical(played.attempt, start.attempt))
+}
+
+// This is only for a proof. On the game's latest cloud, the log's button does just what Take back
+// does.
+pub fn is_like_take_back(start: Visit, number: Int) -> ProofOnly<Bool> {
+  claim if not start.attempt.game.is_moving() and start.log.in_game.last() == some(number) {
+    result
+  }
+
+  var from_log = copy start, plain = copy start
+  from_log.take_back_cloud(number)
+  plain.take_back()
+  proof_only(identical(from_log, plain))
 }
