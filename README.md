@@ -57,14 +57,16 @@ These hold for any terrain and any shot. Those about a tick are claimed of `Game
 - **A cactus flowers exactly when its total is from its thirst to its limit.** At each tick, that total grows by just what its roots drank.
 - **A level is judged only when there's no cloud in the air and no water on the ground.** Then it's flooded if any cactus is over its limit, and won if they all flower. Otherwise another cloud can be sent, exactly when there's one left.
 - **A cloud condenses water only when the ground under it lifts it,** at one unit for each meter until it has none left to condense. It loses water only as rain or by crossing an edge. However fast it goes, it ends each step above the ground that it has crossed, so it can't get through a ridge.
-- **Taking a cloud back restores the whole game and the aim,** however long the cloud has flown. Starting over goes back to before the first cloud, with no water anywhere. The log is left out of this on purpose.
+- **Take back restores the whole game and the aim,** however long the cloud has flown. Starting over goes back to before the first cloud, with no water anywhere. The log is left out of this on purpose.
+- **"Take this cloud back" leaves the game as if that cloud had never been sent.** The earlier clouds are untouched, each later one is flown again in order with its own aim, and the aim is that cloud's. Only its entry leaves the game. On the latest cloud the game, the aim and the log are just as Take back leaves them. It does nothing while water is moving, or for a cloud that isn't in the game.
+- **A cloud's present figures are what it adds to the gauges and the ledger** in the game as it now is.
 - **A cloud gets one entry, at the tick when its water stops.** Nothing else adds or removes one. It takes the next number, and selects itself.
-- **An entry's places add up to 1,000, and none is negative.** They're exactly what the game's gauges and ledger gained since that cloud was sent. An entry never changes.
+- **An entry's places add up to 1,000, and none is negative.** When it's written, they're exactly what the game's gauges and ledger have gained since that cloud was sent. An entry never changes.
 - **No cactus drinks more from a cloud than that cloud rained on its slopes.** Each unit of rain is counted for the cactus that its cell drains to, and at least as much soaked in as landed on slopes and wasn't drunk.
 - **A cloud is a miss exactly when no cactus drank,** and the loss that's picked is the larger, with a tie going to the rain on no cactus's slopes.
 - **A log holds at most 20 entries,** with one for each cloud of the present game whose water has stopped. It drops one only when it's full, and then the oldest that isn't in the game.
 - **Selecting an entry or using its aim leaves the game as it was,** with its water and its clouds. Using an aim sets just the aim, and only while a cloud can be aimed.
-- **Only a win is saved,** whatever the player does. Recording it goes by the level that it was played on. That keeps the fewer of its clouds and that level's best, and leaves the other levels alone, so it never costs a star. A win earns three stars, less one for each cloud over par, and at least one.
+- **Only a win is saved,** whatever the player does. Recording it goes by the level that it was played on. That keeps the fewer of its clouds and that level's best, and leaves the other levels alone, so it never costs a star. Nothing else is saved, so taking a cloud back can't cost one either. A win earns three stars, less one for each cloud over par, and at least one.
 
 ### Where the proofs stop
 
@@ -72,6 +74,7 @@ These hold for any terrain and any shot. Those about a tick are claimed of `Game
 - A step is proved to clear some cell in each column and row that it crosses, and to be lifted only by ground between its ends. Which of those cells it takes is only tested, and it may clip the corner of another. The step that takes a cloud off the map isn't followed.
 - No claim says what's drawn, or how often the page ticks.
 - The claims and the code share three formulas, which are only tested: the cloud's step on the wind, which cell a position is over, and how a diagonal slope compares with a straight one. They also share the cloud's 1,000 units and its 100 m of clearance.
+- With one cloud fewer, a game can't be won or flooded before its last cloud, since no cactus has drunk more. That isn't proved. It's checked whenever the later clouds are flown again, and tested with shots near each level's solution.
 - The log's claims are about one level. A game with more than 20 clouds would panic on a full log, and it's tested that no level has that many.
 - The stars' rules are proved of the results in memory, and so is that a save keeps all that it has just read. The reading and writing themselves are only tested, and a save that can't be read counts as no stars. A browser has no lock on that storage, so a tab puts back any of its wins that another saves over, for as long as it's open. A win that couldn't be saved is tried again at the next win. A browser that's killed can forget its last minute of saves.
 - The claims about saving rely on Stet's experimental model of a page.
@@ -83,9 +86,9 @@ These hold for any terrain and any shot. Those about a tick are claimed of `Game
 - That flights end. No level has a hollow that would trap water, every wind and heading carries a cloud east, and a spread of shots all finish.
 - That no level has roots on the sea, on an edge or shared between cactuses.
 - That every cell is given to the catchment that it drains to, and that the map colors the same slopes that the log counts. Real rain is tried at a sample of places.
-- That a win does get saved, that two tabs keep each other's results, even if they save at once or storage was full, and that an earlier visit's save still loads.
+- That a win does get saved, even one that comes from taking a cloud back, that two tabs keep each other's results, even if they save at once or storage was full, and that an earlier visit's save still loads.
 - That a level is as you left it when you come back, unless you had won it, and that it keeps its own log either way.
-- That the log's buttons do only what they say, and so leave the stars alone. The wording of a miss, and which entry the banner and the map show.
+- That the log's buttons do only what they say, and work by keyboard and by touch. That a cloud's track and rain stay the same when it moves up. The wording of a miss and of the present figures, and which entry the banner and the map show.
 - That the page fits at 1280 by 800, 1366 by 625 and 390 by 800.
 - That no two levels share a title, and that the game on the page is the open level's.
 - That the map is painted again after the browser's graphics are reset.
