@@ -73,7 +73,7 @@ These hold for any terrain and any shot. Those about a tick are claimed of `Game
 - They cover calls that return. They don't show that a flight ends, or that nothing panics. Indexes and number ranges that the compiler can't prove are checked at run time.
 - A step is proved to clear some cell in each column and row that it crosses, and to be lifted only by ground between its ends. Which of those cells it takes is only tested, and it may clip the corner of another. The step that takes a cloud off the map isn't followed.
 - No claim says what's drawn, or how often the page ticks.
-- The claims and the code share three formulas, which are only tested: the cloud's step on the wind, which cell a position is over, and how a diagonal slope compares with a straight one. They also share the cloud's 1,000 units and its 100 m of clearance.
+- The claims and the code share three formulas, which are only tested: the cloud's step on the wind, which cell a position is over, and how a diagonal slope compares with a straight one. They also share the cloud's 1,000 units and its 100 m of clearance, and the short loop that flies a later cloud again, which is tested against sending it by hand.
 - With one cloud fewer, a game can't be won or flooded before its last cloud, since no cactus has drunk more. That isn't proved. It's checked whenever the later clouds are flown again, and tested with shots near each level's solution.
 - The log's claims are about one level. A game with more than 20 clouds would panic on a full log, and it's tested that no level has that many.
 - The stars' rules are proved of the results in memory, and so is that a save keeps all that it has just read. The reading and writing themselves are only tested, and a save that can't be read counts as no stars. A browser has no lock on that storage, so a tab puts back any of its wins that another saves over, for as long as it's open. A win that couldn't be saved is tried again at the next win. A browser that's killed can forget its last minute of saves.
