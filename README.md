@@ -49,35 +49,51 @@ Each level has a log. A cloud gets one entry when its water has stopped, whether
 
 ### Proved
 
-These hold for any terrain and any shot. Those about a tick are claimed of `Game.tick`, which is the step that the page takes.
+These hold for any terrain and any aim. A tick is one small step of the game's clock. The proofs are about the game's rules: what the page draws, and that each control applies the right rule, are only tested.
 
-- **No water is made or lost.** The units in the cloud, on the ground, soaked in, drunk and off the map are never negative, and always add up to what was sent. Each of the ledger's figures counts its own place.
-- **Each drop meets the right fate at each tick.** It's drunk if it's over roots, which reach a cactus's cell and the eight around it. Otherwise it leaves the map if it's on the sea or an edge. Otherwise a dry cell below 900 m takes one unit, and stays damp. Nothing else takes water from the ground.
-- **Runoff goes downhill.** Each of the other drops moves from its own cell to the neighbor that's most steeply below it, or stays if no neighbor is lower. The only new drops are that tick's rain, on the cell under the cloud or one beside it.
-- **A cactus flowers exactly when its total is from its thirst to its limit.** At each tick, that total grows by just what its roots drank.
-- **A level is judged only when there's no cloud in the air and no water on the ground.** Then it's flooded if any cactus is over its limit, and won if they all flower. Otherwise another cloud can be sent, exactly when there's one left.
-- **A cloud condenses water only when the ground under it lifts it,** at one unit for each meter until it has none left to condense. It loses water only as rain or by crossing an edge. However fast it goes, it ends each step above the ground that it has crossed, so it can't get through a ridge.
-- **Take back restores the whole game and the aim,** however long the cloud has flown. Starting over goes back to before the first cloud, with no water anywhere. The log is left out of this on purpose.
-- **"Take this cloud back" leaves the game as if that cloud had never been sent.** The earlier clouds are untouched, each later one is flown again in order with its own aim, and the aim is that cloud's. Only its entry leaves the game. On the latest cloud the game, the aim and the log are just as Take back leaves them. It does nothing while water is moving, or for a cloud that isn't in the game.
-- **A cloud's present figures are what it adds to the gauges and the ledger** in the game as it now is.
-- **A cloud gets one entry, at the tick when its water stops.** Nothing else adds or removes one. It takes the next number, and selects itself.
-- **An entry's places add up to 1,000, and none is negative.** When it's written, they're exactly what the game's gauges and ledger have gained since that cloud was sent. An entry never changes.
-- **No cactus drinks more from a cloud than that cloud rained on its slopes.** Each unit of rain is counted for the cactus that its cell drains to, and at least as much soaked in as landed on slopes and wasn't drunk.
-- **A cloud is a miss exactly when no cactus drank,** and the loss that's picked is the larger, with a tie going to the rain on no cactus's slopes.
-- **A log holds at most 20 entries,** with one for each cloud of the present game whose water has stopped. It drops one only when it's full, and then the oldest that isn't in the game.
-- **Selecting an entry or using its aim leaves the game as it was,** with its water and its clouds. Using an aim sets just the aim, and only while a cloud can be aimed.
-- **Only a win is saved,** whatever the player does. Recording it goes by the level that it was played on. That keeps the fewer of its clouds and that level's best, and leaves the other levels alone, so it never costs a star. Nothing else is saved, so taking a cloud back can't cost one either. A win earns three stars, less one for each cloud over par, and at least one.
+The water:
+
+- **No water is made or lost.** The units in the cloud, on the ground, soaked in, drunk and off the map are never negative, and always add up to what was sent. Each of the ledger's five figures counts the right one.
+- **A running drop can end in only three ways.** At each tick, it's drunk if it's over roots, which reach a cactus's cell and the eight around it. Otherwise it leaves the map if it's on the sea or an edge. Otherwise a dry cell below 900 m takes one unit, and stays damp.
+- **Runoff goes downhill.** Every other drop moves to the neighboring cell that's most steeply below it, or stays if none is lower. The only new drops are rain, on the cell under the cloud or one beside it.
+- **A cloud condenses water only when the ground lifts it,** at one unit for each meter until it has none left to condense. It loses water only as rain or by crossing an edge.
+- **A cloud can't get through a ridge, however fast it goes.** In each row and column of the map that it enters, it clears some cell on its way. Which cell is only tested, and it can cut through the corner of a higher one. The step that takes it off the map isn't checked against the ground.
+
+Winning:
+
+- **A cactus flowers exactly when its total is from its thirst to its limit.** That total grows by just what its roots drink.
+- **A level is judged only when there's no cloud in the air and no water on the ground.** Then it's flooded if any cactus is over its limit, and won if they all flower. Otherwise another cloud can be sent, if there's one left.
+- **A win earns three stars,** less one for each cloud more than the level's solution uses, and at least one.
+- **Only wins are saved, and a save never costs a star.** A win counts for the level that it was played on, which keeps its best result. The other levels are left alone. So taking a cloud back can't cost a star either. Stars in a damaged save aren't covered: see below.
+
+Taking back:
+
+- **Take back restores the whole game and the aim,** however long the cloud has flown. Start over goes back to before the first cloud, with no water anywhere. The log keeps its entries through both.
+- **"Take this cloud back" removes just that cloud.** The earlier clouds are untouched, the later ones keep their order and their aims, and the aim becomes the removed cloud's. Only its entry leaves the game. The later ones are then flown again. That this gives the same game as sending them by hand is only tested.
+- **On the latest cloud, that button does just what Take back does.** It does nothing while water is moving, or for a cloud that isn't in the game.
+- **The new figures for a cloud that has moved up** are what it adds to the gauges and the ledger, in its new place.
+
+A level's log:
+
+- **A cloud gets one entry, when its water stops.** The entry takes the next number, is selected, and never changes.
+- **An entry accounts for all of its cloud's 1,000 units,** and no figure is negative. When it's written, its figures are exactly what the gauges and the ledger have gained since that cloud was sent.
+- **No entry has a cactus drinking more than landed on its slopes.** Each unit of rain counts for the cactus that its cell drains to. The water that soaked in is enough to explain any that landed there and wasn't drunk.
+- **A cloud is a miss exactly when no cactus drank.** The larger loss is the one that's named, and a tie goes to the rain on no cactus's slopes.
+- **A log holds at most 20 entries,** including one for each cloud in the game whose water has stopped. It drops an entry only to make room, and then the oldest that isn't in the game.
+- **Selecting an entry or using its aim changes no water and no clouds.** Using an aim works only while a cloud can be aimed.
 
 ### Where the proofs stop
 
-- They cover calls that return. They don't show that a flight ends, or that nothing panics. Indexes and number ranges that the compiler can't prove are checked at run time.
-- A step is proved to clear some cell in each column and row that it crosses, and to be lifted only by ground between its ends. Which of those cells it takes is only tested, and it may clip the corner of another. The step that takes a cloud off the map isn't followed.
-- No claim says what's drawn, or how often the page ticks.
-- The claims and the code share three formulas, which are only tested: the cloud's step on the wind, which cell a position is over, and how a diagonal slope compares with a straight one. They also share the cloud's 1,000 units and its 100 m of clearance, and the short loop that flies a later cloud again, which is tested against sending it by hand.
+- They don't show that a flight ends, or that the game never stops with an error. They say what's true of each step that finishes.
+- They take three formulas on trust, which are only tested: how the aim and the wind move a cloud, which cell a position is over, and how a diagonal slope compares with a straight one. They also take the cloud's 1,000 units and its 100 m of clearance from the code.
 - With one cloud fewer, a game can't be won or flooded before its last cloud, since no cactus has drunk more. That isn't proved. It's checked whenever the later clouds are flown again, and tested with shots near each level's solution.
-- The log's claims are about one level. A game with more than 20 clouds would panic on a full log, and it's tested that no level has that many.
-- The stars' rules are proved of the results in memory, and so is that a save keeps all that it has just read. The reading and writing themselves are only tested, and a save that can't be read counts as no stars. A browser has no lock on that storage, so a tab puts back any of its wins that another saves over, for as long as it's open. A win that couldn't be saved is tried again at the next win. A browser that's killed can forget its last minute of saves.
-- The claims about saving rely on Stet's experimental model of a page.
+- A game of more than 20 clouds would stop with an error when its log was full. It's tested that no level has that many.
+- A save is proved to keep every result that it has just read. The reading and writing themselves are only tested, and stars can still be lost in these ways:
+  - A damaged save counts as no stars, and the next win replaces it.
+  - A win that couldn't be saved is tried again at the next win, and is lost if the page closes first.
+  - Two tabs can save over each other. Each puts its own wins back, but only while it's open.
+  - A browser that's killed can forget its last minute of saves.
+- The proofs about saving rely on Stet's experimental model of a page.
 
 ### Only tested
 
