@@ -18,6 +18,7 @@ You can take a cloud back for free: the latest with Take back, or any of them fr
 - A level that's half played waits while you look at another, but a reload ends it.
 - A browser that's killed may lose its latest wins.
 - "Next landscape" goes in order, even to a level that's already won.
+- A swipe on the map aims, and a swipe anywhere else scrolls. On a phone that's held sideways, the map leaves a thumb's width on each side.
 
 ## The flight log
 
@@ -106,6 +107,7 @@ A level's log:
 - That a level is as you left it when you come back, unless you had won it, and that it keeps its own log either way.
 - That the log's buttons do only what they say, and work by keyboard and by touch. That a cloud's track and rain stay the same when it moves up. The wording of a miss and of the present figures, and which entry the banner and the map show.
 - That the page fits at 1280 by 800, 1366 by 625 and 390 by 800.
+- That a thumb can scroll to every control without changing the aim, at a spread of sizes from 320 px wide, upright and sideways.
 - That no two levels share a title, and that the game on the page is the open level's.
 - That the map is painted again after the browser's graphics are reset.
 - All that the page shows and does: its figures, its drawing at chosen pixels, its pace, and that each control does its job.

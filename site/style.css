@@ -44,6 +44,12 @@ dialog { background: var(--dusk) }
   aside * { scroll-margin-top: calc(var(--banner-kept) + 100vw * 7 / 12 + 15dvh + 2rem) }
 }
 
+/* A swipe on the map aims, and doesn't scroll. So where the map could fill the screen, it leaves a
+   thumb's width on each side. It's also short enough to be seen whole, with the totals below it. */
+@media (width < 56rem) and (orientation: landscape) {
+  .table { width: min(100% - 2 * 48px, (100svh - 3rem) * 12 / 7); margin-inline: auto }
+}
+
 /* On a wide screen the whole game fits in the window, and the map takes the room that's left. */
 @media (min-width: 56rem) {
   .game { height: 100dvh; min-height: 38rem }
