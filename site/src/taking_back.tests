@@ -131,11 +131,13 @@ test "a flood can turn into a win, and Start over then takes the clouds that rem
 test "a cloud that now falls on dry ground says so, and its entry's figures stay" {
   set_time_limit(120s)
   tab = after_playing(1, [straight, straight])
-  figures = css(".entry:first-child :is(.share, .places)")
+  figures = css(".entry:first-child :is(.share > :not(:last-child), .places)")
   logged = tab.texts(figures)
-  expect logged[0].contains("drank 288") and tab.count(css(".change")) == 0
+  expect logged[2] == "drank 288" and tab.count(css(".change")) == 0
+  expect cactuses_in(tab, 2) == ["flowering"]
   tab.click(button(1))
   expect standing(tab) == ["2 of 3 left", "227", "233", "540"] and tab.texts(figures) == logged
+  expect cactuses_in(tab, 2) == ["73 short"]
   expect message(tab) == "Alma drank 227 from that cloud."
   note = "Now, on drier ground: Alma drank 227, 233 soaked in, 479 ran off."
   expect tab.texts(css(".change")) == [note]
@@ -143,9 +145,61 @@ test "a cloud that now falls on dry ground says so, and its entry's figures stay
   // The next cloud's entry starts from the game as it is now.
   play(tab, straight)
   expect tab.texts(figures) == logged and tab.texts(css(".change")) == [note]
+  expect cactuses_in(tab, 3) == ["flowering"]
   expect tab.texts(css(".which"))[..2] == ["Cloud 2 of this game", "Cloud 1 of this game"]
   tab.click("Start over")
   expect tab.count(css(".change, .moved")) == 0
+}
+
+// How an entry says that each cactus stands.
+fn cactuses_in(tab: BrowserTab, entry: Int) -> List<Text> {
+  place = player.entry_names(tab).find("Entry {entry}") else panic("there's no such entry")
+  tab.texts(css(".entry:nth-child({place + 1}) .share > :last-child"))
+}
+
+test "an entry doesn't call a cactus flowering once the cloud that watered it has gone" {
+  set_time_limit(120s)
+  tab = after_playing(6, [
+    Shot { heading: 106, push: 40, height: 1500 },
+    Shot { heading: 30, push: 40, height: 1600 },
+  ])
+  expect cactuses_in(tab, 2) == ["200 short", "flowering", "flowering"]
+  tab.click(button(1))
+  expect cactuses_in(tab, 2) == ["200 short", "flowering", "440 short"]
+  expect tab.count(css(".entry:first-child .flowering")) == 1 and tab.count(css(".change")) == 0
+  expect cactuses_in(tab, 1) == ["200 short", "250 short", "flowering"]
+}
+
+test "an entry counts no later cloud, and goes back to what was logged when it leaves the game" {
+  set_time_limit(120s)
+  tab = after_playing(4, [
+    Shot { heading: 120, push: 100, height: 1600 },
+    Shot { heading: 140, push: 100, height: 1200 },
+  ])
+  expect cactuses_in(tab, 2) == ["140 short", "26 over"]
+  tab.click(button(1))
+  expect cactuses_in(tab, 2) == ["140 short", "48 short"]
+  play(tab, Shot { heading: 42, push: 40, height: 1700 })
+  expect cactuses_in(tab, 3) == ["flowering", "48 short"]
+  expect cactuses_in(tab, 2) == ["140 short", "48 short"]
+  tab.click("Start over")
+  expect cactuses_in(tab, 2) == ["140 short", "26 over"]
+  expect cactuses_in(tab, 3) == ["flowering", "48 short"]
+}
+
+test "only an entry's standings follow the game, and its other figures stay as logged" {
+  set_time_limit(120s)
+  tab = after_playing(1, [
+    Shot { heading: 100, push: 40, height: 1500 },
+    Shot { heading: 70, push: 50, height: 1300 },
+  ])
+  expect tab.count(css(".reward")) == 1 and cactuses_in(tab, 2) == ["flowering"]
+  tab.click(button(1))
+  expect tab.texts(css(".amount b")) == ["271"]
+  expect tab.texts(css(".entry:first-child .share > *"))
+    == ["Alma", "360 on slopes", "drank 293", "29 short"]
+  expect tab.texts(css(".change"))
+    == ["Now, on drier ground: Alma drank 271, 309 soaked in, 420 ran off."]
 }
 
 test "the keys reach the button, and keep their place when it goes" {
