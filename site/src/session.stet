@@ -4,6 +4,7 @@ import ./picture/survey { Survey }
 import ./progress
 import ./rules/cloud { Shot }
 import ./rules/flight { Report }
+import ./rules/log { Entry }
 import ./rules/visit { Visit }
 
 const milliseconds_per_tick = 50.0
@@ -48,6 +49,8 @@ pub live next_level: Int? = if @level_index + 1 < levels.all.size {
 tested claim @world.title == @level.title and @world.cactuses == @level.cactuses
 
 pub fn present_report(number: Int) -> Report? { @current.present_report(number) }
+
+pub fn totals_after(entry: Entry) -> List<Int> { @current.totals_after(entry) }
 
 pub fn open_level(index: Int) {
   if index == @level_index { return }

@@ -3,7 +3,7 @@ import ./attempt { Attempt, after_sending, after_tick, has_taken_back }
 import ./cloud { Shot }
 import ./flight { Flight, Report, has_followed }
 import ./game { World }
-import ./log { FlightLog, is_unaltered }
+import ./log { Entry, FlightLog, is_unaltered }
 
 pub type Visit {
   pub readonly attempt: Attempt,
@@ -36,6 +36,25 @@ pub fn Visit.present_report(self, number: Int) -> Report? {
   index = try @log.in_game.find(number)
   entry = @log.entry(number) else panic("each cloud of the game has its entry")
   entry.report.restated(@attempt.turns[index], @attempt.game_after(index))
+}
+
+// Each cactus's total, by which an entry says how it stands.
+pub fn Visit.totals_after(self, entry: Entry) -> List<Int> {
+  // An entry in the game counts its own cloud and the ones before it, in the game as it now is.
+  claim every index, number in @log.in_game {
+    if number == entry.number { result == @attempt.game_after(index).ground.drunk }
+  }
+
+  claim if not @log.in_game.has(entry.number) {
+    result == entry.report.shares.map(share => share.total)
+  }
+
+  // Once the water is still, the latest cloud's entry never contradicts a gauge.
+  claim if not @attempt.game.is_moving() and @log.in_game.last() == some(entry.number) {
+    result == @attempt.game.ground.drunk
+  }
+
+  entry.report.shares.map(share => share.total)
 }
 
 pub fn Visit.aim(edit self, wanted: Shot) { @attempt.aim(wanted) }

@@ -98,9 +98,10 @@ test "the log has an entry for just the clouds whose water stopped" (steps: Step
   }
 
   // However the game was reached, each of its clouds adds what it would if they were sent by hand.
-  for number in 1..=entries.size {
-    index = clouds.find(some(number)) else {
-      expect played.present_report(number) is none
+  for entry in entries {
+    index = clouds.find(some(entry.number)) else {
+      expect played.present_report(entry.number) is none
+      expect played.totals_after(entry) == entry.report.shares.map(share => share.total)
       continue
     }
 
@@ -110,6 +111,8 @@ test "the log has an entry for just the clouds whose water stopped" (steps: Step
       while before.is_moving() { _ = before.tick() }
     }
 
-    expect played.present_report(number) == replayed(before, land, entries[number - 1].report.shot)
+    by_hand = replayed(before, land, entry.report.shot)
+    expect played.present_report(entry.number) == by_hand
+    expect played.totals_after(entry) == by_hand.shares.map(share => share.total)
   }
 }

@@ -35,6 +35,7 @@ view Card(entry: Entry) {
     none
   }
 
+  live totals = session.totals_after(entry)
   live is_selected = session.log.selected == entry.number
 
   (report, shot) = (entry.report, entry.report.shot)
@@ -85,12 +86,12 @@ view Card(entry: Entry) {
     }
     <ul>
       for index, share in report.shares key index {
-        cactus = session.world.cactuses[index]
+        (cactus, total) = (session.world.cactuses[index], @totals[index])
         <li class="share cactus-{index}">
           <strong>{cactus.name}</strong>
           <span>"{share.landed.with_commas()} on slopes"</span>
           <span>"drank {share.drunk.with_commas()}"</span>
-          <span class={cactus.stage(share.total).name}>{standing(cactus, share.total)}</span>
+          <span class={cactus.stage(total).name}>{standing(cactus, total)}</span>
         </li>
       }
     </ul>
