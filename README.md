@@ -24,7 +24,8 @@ You can take a cloud back for free: the latest with Take back, or any of them fr
 
 Each level has a log. A cloud gets one entry when its water has stopped, whether you watched or skipped, and none if you take it back sooner. Entries are numbered from 1 and listed newest first.
 
-- **An entry** gives the aim, which cloud of the game it was, and where its 1,000 units ended: drunk, soaked in, run off the map or carried off in the cloud. For each cactus it gives the rain that landed on its slopes, what it drank and how it then stood. The places add up to 1,000, match what the cloud added to the gauges and the ledger when its water stopped, and never change. No cactus drinks more than landed on its slopes.
+- **An entry** gives the aim, which cloud of the game it was, and where its 1,000 units ended: drunk, soaked in, run off the map or carried off in the cloud. For each cactus it gives the rain that landed on its slopes, what it drank and how it stands. The places add up to 1,000, match what the cloud added to the gauges and the ledger when its water stopped, and never change. No cactus drinks more than landed on its slopes.
+- **A cactus's standing,** in an entry whose cloud is in the game, is after that cloud and the ones before it, in the game as it now is. An entry that's no longer in the game gives the standings that were logged.
 - **A miss** is a cloud that no cactus drank from. Its entry names the larger loss: rain that landed on no cactus's slopes, or water that never fell. A tie goes to the first. If some rain did land on a cactus's slopes, it adds that dry ground took it. The banner says the same while another cloud can be sent.
 - **Entries are kept** through Take back, Start over, a win and a look at another level, but not a reload. Those whose clouds are no longer in the game are marked. A level keeps 20, and makes room by dropping the oldest of those. Numbers aren't reused.
 - **One entry is selected,** by pointer or arrow keys, and a new one selects itself. Its whole track and its rain show on the map and in the side view. There the entry and the gold forecast each have their own labeled plot, over their own ground, which is colored by whose slopes it is.
@@ -43,7 +44,7 @@ Each level has a log. A cloud gets one entry when its water has stopped, whether
 - The selected entry also shows once a game is over. It gives way to the live track while water is moving. "Use this aim" leaves the selection alone.
 - The banner speaks of the game's latest cloud, whichever entry is selected.
 - When an earlier cloud is taken back, the ground that it dampened is dry again, and takes its share of the later clouds' water. So a cactus can lose more than it drank from that one cloud, just as if the others had been sent again by hand.
-- A cloud that has moved up keeps its entry, with the figures that were logged. The entry shows both its places, and adds a line if its water now ends elsewhere. The banner gives the present figures.
+- A cloud that has moved up keeps its entry, with the figures that were logged, and only its standings change. The entry shows both its places, and adds a line if its water now ends elsewhere. The banner gives the present figures.
 - "Take this cloud back" leaves the selection alone.
 
 ## The rules that it keeps
@@ -76,8 +77,9 @@ Taking back:
 
 A level's log:
 
-- **A cloud gets one entry, when its water stops.** The entry takes the next number, is selected, and never changes.
+- **A cloud gets one entry, when its water stops.** The entry takes the next number and is selected, and what was logged never changes.
 - **An entry accounts for all of its cloud's 1,000 units,** and no figure is negative. When it's written, its figures are exactly what the gauges and the ledger have gained since that cloud was sent.
+- **An entry's standings come from the game as it now is,** just after its cloud, or from what was logged if that cloud has left the game. So when no water is moving, the latest cloud's entry goes by the same totals as the gauges. Putting a total into words is only tested.
 - **No entry has a cactus drinking more than landed on its slopes.** Each unit of rain counts for the cactus that its cell drains to. The water that soaked in is enough to explain any that landed there and wasn't drunk.
 - **A cloud is a miss exactly when no cactus drank.** The larger loss is the one that's named, and a tie goes to the rain on no cactus's slopes.
 - **A log holds at most 20 entries,** including one for each cloud in the game whose water has stopped. It drops an entry only to make room, and then the oldest that isn't in the game.

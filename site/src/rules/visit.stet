@@ -54,7 +54,8 @@ pub fn Visit.totals_after(self, entry: Entry) -> List<Int> {
     result == @attempt.game.ground.drunk
   }
 
-  entry.report.shares.map(share => share.total)
+  index = @log.in_game.find(entry.number) else return entry.report.shares.map(share => share.total)
+  @attempt.game_after(index).ground.drunk
 }
 
 pub fn Visit.aim(edit self, wanted: Shot) { @attempt.aim(wanted) }
