@@ -1,6 +1,7 @@
 // A double click or tap on a button that's gone by the second half.
 import test_tabs { BrowserTab, css, wait }
 import ./player { open_level, readings }
+import ./rules/cloud { Shot }
 import ./rules/grid { Vector, xy }
 
 with test_tabs
@@ -30,11 +31,15 @@ fn press_at(tab: BrowserTab, pointer: Pointer, point: Vector) {
   }
 }
 
-// A hand is never quite still, so the second press is a little off.
+// A hand is never quite still, so the second press is this far off.
+fn wobble(pointer: Pointer) -> Vector {
+  if pointer == :mouse { xy(2.0, 1.0) } else { xy(12.0, 8.0) }
+}
+
 fn press_twice(tab: BrowserTab, pointer: Pointer, point: Vector, gap: Duration = 150ms) {
   press_at(tab, pointer, point)
   wait(gap)
-  press_at(tab, pointer, point + if pointer == :mouse { xy(2.0, 1.0) } else { xy(12.0, 4.0) })
+  press_at(tab, pointer, point + wobble(pointer))
 }
 
 fn open_solution(tab: BrowserTab) {
@@ -68,4 +73,77 @@ test "a double click on Close leaves the aim, and a click there a second later s
   wait(1s)
   press_at(tab, :mouse, spot)
   expect readings(tab)[1] == "100%"
+}
+
+const dialog_buttons: List<(Text, Text)> = [
+  ("Solution", "Start over with this aim"),
+  ("Solution", "Aim cloud 2"),
+  ("Solution", "Close"),
+  ("How to play", "Close"),
+]
+
+// Opens a dialog from the button that has the focus, and returns where one of its own is.
+fn reveal_button(tab: BrowserTab, button: Str) -> Vector {
+  tab.press("enter")
+  wait(1s)
+  tab.hover(button)
+  middle(tab, button)
+}
+
+// Opens a dialog with the page scrolled so that something is beneath one of its buttons. Returns a
+// point that's on both.
+fn line_up(tab: BrowserTab, opener: Str, button: Str, beneath: Str) -> Vector {
+  player.aim(tab, Shot { heading: 30, push: 10, height: 400 })
+  tab.focus(opener)
+  point = reveal_button(tab, button)
+  tab.press("escape")
+  tab.scroll_by(opener, 0.0, middle(tab, beneath).y - point.y)
+  expect reveal_button(tab, button) == point
+  box = tab.bounding_box(beneath)
+  expect box.x < point.x < box.x + box.width and box.y < point.y < box.y + box.height
+  point
+}
+
+// All that the page shows, and whether the focus is back on the button that opened the dialog.
+fn outcome(tab: BrowserTab, opener: Str) -> (Text, Bool) {
+  wait(1s)
+  (tab.screen(), tab.is_focused(opener))
+}
+
+test "a double press on any dialog's button is a single one, whatever lies beneath it" {
+  set_time_limit(400s)
+  pointer = each(Pointer.mouse, Pointer.finger)
+  tab = open_with(pointer)
+  tab.resize(640, 480)
+  open_level(tab, 4)
+  for _ in 0..3 {
+    for key in ["s", "f", "z"] { tab.press(key) }
+  }
+
+  for (opener, button) in dialog_buttons {
+    press_at(tab, pointer, line_up(tab, opener, button, css(".map")))
+    single = outcome(tab, opener)
+    expect tab.count(css("dialog")) == 0
+    for beneath in [css(".map"), "Push", "Send the cloud", css(".entry:nth-child(2)")] {
+      press_twice(tab, pointer, line_up(tab, opener, button, beneath), gap: 450ms)
+      expect outcome(tab, opener) == single
+    }
+  }
+}
+
+test "a double press on Next landscape, or outside a dialog, leaves the aim alone" {
+  set_time_limit(240s)
+  pointer = each(Pointer.mouse, Pointer.finger)
+  tab = open_with(pointer)
+  player.play(tab, Shot { heading: 64, push: 30, height: 1500 })
+  wait(1s)
+  (button, map) = (tab.bounding_box("Next landscape"), tab.bounding_box(css(".map")))
+  spot = xy(button.x + button.width / 2.0, button.y + button.height - 4.0)
+  expect (spot + wobble(pointer)).y > map.y
+  press_twice(tab, pointer, spot)
+  expect tab.is_visible("Three Passes") and readings(tab) == ["90°", "50%", "1,200 m"]
+
+  open_solution(tab)
+  press_twice(tab, pointer, xy(map.x + 100.0, tab.bounding_box(css("dialog")).y - 30.0))
+  expect tab.count(css("dialog")) == 0 and readings(tab) == ["90°", "50%", "1,200 m"]
 }
