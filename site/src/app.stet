@@ -10,6 +10,7 @@ import ./views/help { Help, Solution }
 import ./views/ledger { WaterLedger }
 import ./views/level_picker { LevelPicker }
 import ./views/map { Landscape }
+import ./views/shield { Shield }
 import ./views/side_view { SideView }
 import ./progress
 
@@ -61,5 +62,6 @@ view Page() {
     </main>
     if @overlay == :help { <Help on.close={@overlay = none}/> }
     if @overlay == :solution { <Solution on.close={@overlay = none}/> }
+    <Shield/>
   </div>
 }

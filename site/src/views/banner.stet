@@ -4,6 +4,7 @@ import ../commentary
 import ../rules/grid { Vector }
 import ../session
 import ./level_picker { Stars }
+import ./shield
 
 live latest = if session.log.in_game.last() is some(number) {
   session.present_report(number)
@@ -25,7 +26,10 @@ view Reward() {
   <div class="reward">
     <Stars count={session.level.stars(session.game.sent)}/>
     if session.next_level is some(index) {
-      <button class="primary" autofocus on.click={session.open_level(index)}>
+      <button class="primary" autofocus on.click={
+        shield.raise(event)
+        session.open_level(index)
+      }>
         "Next landscape"
       </button>
     } else {

@@ -4,9 +4,17 @@ import ../commands
 import ../rules/cloud { full_load }
 import ../rules/log
 import ../session
+import ./shield
+
+// Any click may close a dialog, whether it's on a button or outside.
+view Dialog(label: Str, on.close, children: view()) {
+  <dialog.Dialog aria-label={label} on.close={on.close()} on.click={shield.raise(event)}>
+    children()
+  </dialog.Dialog>
+}
 
 pub view Help(on.close) {
-  <dialog.Dialog aria-label="Instructions" on.close={on.close()}>
+  <Dialog label="Instructions" on.close={on.close()}>
     <h2 tabindex="-1" autofocus>"Make the desert flower"</h2>
     <ol>
       <li>
@@ -41,11 +49,11 @@ pub view Help(on.close) {
     </ol>
     <shortcuts.Sheet class="wide-only" commands={commands.all}/>
     <footer><button class="primary" on.click={on.close()}>"Close"</button></footer>
-  </dialog.Dialog>
+  </Dialog>
 }
 
 pub view Solution(on.close) {
-  <dialog.Dialog aria-label="One way to win" on.close={on.close()}>
+  <Dialog label="One way to win" on.close={on.close()}>
     <h2>"One way to win"</h2>
     <p>"Begin on dry ground, with no clouds sent."</p>
     <ul class="list">
@@ -69,5 +77,5 @@ pub view Solution(on.close) {
       }
     </ul>
     <footer><button autofocus on.click={on.close()}>"Close"</button></footer>
-  </dialog.Dialog>
+  </Dialog>
 }
