@@ -21,6 +21,7 @@ class Chromium:
              "--no-sandbox", "--remote-debugging-pipe", f"--user-data-dir={profile}", *flags],
             stdin=subprocess.PIPE, stdout=subprocess.PIPE, bufsize=0, start_new_session=True)
         self.calls = 0
+        self.unread = b""
         self.tab = {}
 
     def call(self, method, tab={}, **params):
@@ -28,10 +29,10 @@ class Chromium:
         command = {"id": self.calls, "method": method, "params": params, **tab}
         self.process.stdin.write(json.dumps(command).encode() + b"\0")
         while True:
-            message = b""
-            while not message.endswith(b"\0"):
-                message += self.process.stdout.read(1) or sys.exit("Chromium stopped")
-            answer = json.loads(message[:-1])
+            while b"\0" not in self.unread:
+                self.unread += self.process.stdout.read(65536) or sys.exit("Chromium stopped")
+            message, self.unread = self.unread.split(b"\0", 1)
+            answer = json.loads(message)
             if answer.get("id") == self.calls:
                 return answer.get("result", {})
 
@@ -40,7 +41,10 @@ class Chromium:
         self.tab = self.call("Target.attachToTarget", targetId=target, flatten=True)
 
     def run(self, code):
-        return self.call("Runtime.evaluate", self.tab, expression=code).get("result", {}).get("value")
+        answer = self.call(
+            "Runtime.evaluate", self.tab, expression=code, awaitPromise=True, returnByValue=True)
+        assert "exceptionDetails" not in answer, answer
+        return answer.get("result", {}).get("value")
 
     def becomes_true(self, code):
         deadline = time.monotonic() + 60
