@@ -23,6 +23,20 @@ HELPERS = """
     }
   };
 
+  // One of each kind of thing on the screen that has no words, and so can only be seen by its paint.
+  window.find_marks = () => {
+    const kinds = new Map();
+    for (const mark of all(".game :empty")) {
+      const box = mark.getBoundingClientRect(), style = getComputedStyle(mark);
+      const name = [mark.parentElement, mark].map(each => [each.localName, ...each.classList].join("."));
+      if (box.width + box.height > 10 && box.bottom < innerHeight) {
+        kinds.set(`${name.join(" > ")} in ${style.backgroundColor}`, mark);
+      }
+    }
+    window.marks = [...kinds.values()];
+    return [...kinds.keys()];
+  };
+
   // How bright each pixel of a picture is, as the guidelines for contrast measure it.
   window.brightness = async png => {
     const picture = await createImageBitmap(new Blob([Uint8Array.from(atob(png), c => c.charCodeAt())]));
@@ -77,6 +91,28 @@ def check_a_win(browser):
         assert abs(fill - track * 368 / 750) <= 1, "Alma's gauge isn't filled to 368"
 
 
+def check_every_mark(browser):
+    """Whatever shows in the page's own colors is clear in high contrast, or as clear as it was."""
+    set_theme(browser, None)
+    browser.run("all('[role=tab]')[5].click(), drawn()")
+    browser.run("play(48, 80, 1400).then(() => play(90, 50, 1200))")
+    names = browser.run("find_marks()")
+    assert len(names) > 20, f"most of the marks weren't found: {names}"
+
+    # A canvas that's no longer painted makes the pictures much quicker.
+    browser.run("window.requestAnimationFrame = () => {}")
+    usual = [contrast(browser, f"marks[{index}]") for index in range(len(names))]
+    colors = "['.shares > *', '.ledger i'].map(parts => all(parts).map(part => getComputedStyle(part).backgroundColor))"
+    for theme in ["light", "dark"]:
+        set_theme(browser, theme)
+        faint = [
+            name for index, name in enumerate(names)
+            if contrast(browser, f"marks[{index}]") < min(usual[index], CLEAR)]
+        assert not faint, f"these are too faint in the {theme} theme: {faint}"
+        bar, legend = browser.run(colors)
+        assert bar == legend and len(set(bar)) == 5, f"the ledger's parts can't be told apart: {bar}"
+
+
 with open_game() as browser:
     browser.call(
         "Emulation.setDeviceMetricsOverride", browser.tab,
@@ -84,3 +120,4 @@ with open_game() as browser:
     assert browser.becomes_true("document.querySelector('.map') != null"), "the page never loaded"
     browser.run(HELPERS)
     check_a_win(browser)
+    check_every_mark(browser)

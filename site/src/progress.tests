@@ -133,6 +133,9 @@ test "results that an earlier visit saved still show their stars" {
   tab.store(:local, "results", saved)
   tab.reload()
   expect all_stars(tab) == [1, 2, 3, 3, 2, 1]
+
+  // Their shapes are enough to count them by, without their colors.
+  expect tab.texts(css(".stars")) == ["★☆☆", "★★☆", "★★★", "★★★", "★★☆", "★☆☆"]
 }
 
 test "a win still counts for this visit when the browser can't save it" {
