@@ -18,6 +18,7 @@ You can take a cloud back for free: the latest with Take back, or any of them fr
 - A level that's half played waits while you look at another, but a reload ends it.
 - A browser that's killed may lose its latest wins.
 - "Next landscape" goes in order, even to a level that's already won.
+- An earned star is solid, and the others are hollow. In high contrast the map and the ledger keep their colors, and the rest takes the theme's.
 - A swipe on the map aims, and a swipe anywhere else scrolls. On a phone that's held sideways, the map leaves a thumb's width on each side.
 - A double click or tap in a dialog, or on "Next landscape", counts as one. For 0.6 seconds, a press within a thumb's width of the last does nothing.
 
@@ -112,13 +113,14 @@ A level's log:
 - That the page fits at 1280 by 800, 1366 by 625 and 390 by 800.
 - That a thumb can scroll to every control without changing the aim, at a spread of sizes from 320 px wide, upright and sideways.
 - That a double press on a dialog's button presses nothing beneath it, by mouse or by finger.
+- That the stars, the gauges, the ledger, the map's key and the side view show in high contrast, light or dark.
 - That no two levels share a title, and that the game on the page is the open level's.
 - That the map is painted again after the browser's graphics are reset.
 - All that the page shows and does: its figures, its drawing at chosen pixels, its pace, and that each control does its job.
 
 ## The code
 
-Everything is in site/src, but for one script in test/.
+Everything is in site/src, but for the scripts in test/, which drive Chromium where a page test can't.
 
 | Where | What |
 |-|-|

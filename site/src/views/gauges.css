@@ -18,3 +18,8 @@ b { color: var(--foreground); font-size: 0.9rem }
 @media (min-width: 56rem) {
   .totals { display: none }
 }
+
+@media (forced-colors: active) {
+  .track { outline: 1px solid }
+  .gauge .track .fill { background: Highlight }
+}

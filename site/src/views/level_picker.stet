@@ -25,6 +25,6 @@ pub view LevelPicker() {
 pub view Stars(count: Int) {
   <span class="stars" role="img" aria-label="{count} of 3 stars">
     <span class="earned">{"★".repeat(count)}</span>
-    {"★".repeat(3 - count)}
+    {"☆".repeat(3 - count)}
   </span>
 }

@@ -22,3 +22,9 @@ i { width: 0.7em; height: 0.7em; border-radius: 50% }
 .flown { width: 1.2em; height: 2px; border-radius: 0; background: white }
 .rained { background: #55bcff }
 .damp { width: 1.4em; height: 1em; border: 0.2em solid #f2cf94; background: #5a4230 }
+
+/* The canvas keeps its colors. So the cloud still needs a sky, and the swatches keep theirs too. */
+@media (forced-colors: active) {
+  .land { forced-color-adjust: none; background: linear-gradient(transparent, #3d5087 10%) }
+  i { forced-color-adjust: none; box-sizing: content-box; border: 2px solid var(--night) }
+}

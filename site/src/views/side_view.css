@@ -25,3 +25,10 @@ b { margin-inline-end: 0.3rem; color: var(--foreground) }
   .caption { align-content: start; height: 2rem }
   p { overflow: hidden; text-overflow: ellipsis; white-space: nowrap }
 }
+
+/* A browser doesn't recolor a drawing, whatever it puts behind it. */
+@media (forced-colors: active) {
+  .flight, .forecast-end, .slopes { stroke: CanvasText }
+  .levels { stroke: GrayText }
+  .rain { stroke: Highlight }
+}
