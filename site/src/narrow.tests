@@ -1,5 +1,6 @@
 // The page has to fit any screen from 320 px wide.
-import test_tabs { BrowserTab, css }
+import test_tabs { BrowserTab, css, wait }
+import ./levels
 import ./player { open_level, play, readings }
 import ./rules/cloud { Shot }
 
@@ -29,4 +30,41 @@ test "a narrow phone shows all six tabs, both winds and the height on one line" 
   expect tab.count(css("[role=tab] .stars")) == 6 and tab.count(css(".vane")) == 2
   expect is_within(tab, ".stars, .vane, .reading", width)
   expect readings(tab)[2] == "2,400 m" and has_one_line_readings(tab)
+}
+
+// The widths are those of phones, and each side of where the layout changes.
+fn expect_to_fit(tab: BrowserTab) {
+  for (width, height) in [(320, 240), (320, 800), (384, 800), (576, 800), (895, 400), (896, 400)] {
+    tab.resize(width, height)
+    expect not tab.overflows_horizontally(css("html, [role=tablist], aside, ol, dialog"))
+
+    // A plot is cut off on purpose, and anything else that's off the screen is lost.
+    expect is_within(tab, ".game *:not(svg *, .sr-only, .scenery)", width)
+    expect not tab.overflows_horizontally(css(".map-key, .totals, .entry, .setting > span"))
+    expect has_one_line_readings(tab)
+  }
+}
+
+test "nothing is wider than the screen, on any level or in any dialog" {
+  set_time_limit(600s)
+  tab = if each(true, false) { player.open_touch_screen(320, 800) } else { player.open_game() }
+  for index, level in levels.all {
+    // This leaves the longest readings, and every mark in the map's key.
+    open_level(tab, index + 1)
+    play(tab, Shot { heading: 90, push: 50, height: 800 })
+    player.aim(tab, farthest)
+    expect_to_fit(tab)
+
+    tab.click("Start over")
+    for shot in level.solution { play(tab, shot) }
+    expect tab.count(css(".reward")) == 1
+    expect_to_fit(tab)
+  }
+
+  for opener in ["Solution", "How to play"] {
+    tab.click(opener)
+    wait(1s)
+    expect_to_fit(tab)
+    tab.press("escape")
+  }
 }
