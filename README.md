@@ -110,7 +110,7 @@ A level's log:
 - That a win does get saved, even one that comes from taking a cloud back, that two tabs keep each other's results, even if they save at once or storage was full, and that an earlier visit's save still loads.
 - That a level is as you left it when you come back, unless you had won it, and that it keeps its own log either way.
 - That the log's buttons do only what they say, and work by keyboard and by touch. That a cloud's track and rain stay the same when it moves up. The wording of a miss and of the present figures, and which entry the banner and the map show.
-- That the page fits at 1280 by 800, 1366 by 625 and 390 by 800.
+- That the page fits at 1280 by 800, 1366 by 625 and 390 by 800. That nothing is wider than the screen and each slider's reading is on one line, at a spread of widths from 320 px.
 - That a thumb can scroll to every control without changing the aim, at a spread of sizes from 320 px wide, upright and sideways.
 - That a double press on a dialog's button presses nothing beneath it, by mouse or by finger.
 - That the stars, the gauges, the ledger, the map's key and the side view show in high contrast, light or dark.

@@ -17,7 +17,7 @@
 .cactus-1 { --petals: #a88cff }
 .cactus-2 { --petals: #3fe0c0 }
 
-.game { display: grid; grid-template-rows: auto minmax(0, 1fr); min-height: 100dvh; background: var(--night) }
+.game { display: grid; grid-template: auto minmax(0, 1fr) / minmax(0, 1fr); min-height: 100dvh; background: var(--night) }
 .game > header { display: flex; flex-wrap: wrap; align-items: center; gap: 0 1.5rem; padding: 0.5rem 1rem }
 h1 { margin: 0; font-size: 1.6rem; font-style: italic }
 .aids { display: flex; margin-inline-start: auto }

@@ -8,6 +8,11 @@
   .picker :global([role=tab]) { gap: 0.15rem; padding-inline: 0.1rem }
 }
 
+/* Six tabs don't fit in a row with their stars beside them. */
+@media (width < 24rem) {
+  .picker :global([role=tab]) { flex-direction: column; justify-content: center; gap: 0; line-height: 1.1 }
+}
+
 /* The open level's tab would keep these colors, on a background that they weren't chosen for. */
 @media (forced-colors: active) {
   .stars, .earned { color: inherit }

@@ -15,7 +15,7 @@ canvas { position: absolute; inset: 0; width: 100%; height: 100% }
 }
 
 /* The key lies along the model's cut face. Its swatches match aiming.stet and water.stet. */
-.map-key { position: absolute; inset: auto 0 1.6%; display: flex; justify-content: center; font-size: clamp(0.6rem, 1vw, 0.75rem); pointer-events: none }
+.map-key { position: absolute; inset: auto 0 1.6%; display: flex; flex-wrap: wrap; justify-content: center; font-size: clamp(0.6rem, 1vw, 0.75rem); pointer-events: none }
 .map-key span { display: flex; align-items: center; gap: 0.35em; padding: 0 0.5em; background: rgb(23 26 48 / 0.85); white-space: nowrap }
 i { width: 0.7em; height: 0.7em; border-radius: 50% }
 .forecast { background: #ffe08a }
