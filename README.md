@@ -19,7 +19,7 @@ You can take a cloud back for free: the latest with Take back, or any of them fr
 - A browser that's killed may lose its latest wins.
 - "Next landscape" goes in order, even to a level that's already won.
 - An earned star is solid, and the others are hollow. In high contrast the map and the ledger keep their colors, and the rest takes the theme's.
-- A swipe on the map aims, and a swipe anywhere else scrolls. On a phone that's held sideways, the map leaves a thumb's width on each side.
+- A swipe that starts on the map or on a slider changes the aim, and one from anywhere else just scrolls. On a phone that's held sideways, the map leaves a thumb's width on each side.
 - A double click or tap in a dialog, or on "Next landscape", counts as one. For 0.6 seconds, a press within a thumb's width of the last does nothing.
 
 ## The flight log
