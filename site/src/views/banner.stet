@@ -26,10 +26,14 @@ view Reward() {
   <div class="reward">
     <Stars count={session.level.stars(session.game.sent)}/>
     if session.next_level is some(index) {
-      <button class="primary" autofocus on.click={
-        shield.raise(event)
-        session.open_level(index)
-      }>
+      <button
+        class="primary"
+        autofocus
+        on.click={
+          shield.raise(event)
+          session.open_level(index)
+        }
+      >
         "Next landscape"
       </button>
     } else {

@@ -18,6 +18,7 @@ pub action raise(press: PointerEvent) {
 // A press on it keeps it up, so that it's still there when the finger lifts, and moves no focus.
 pub view Shield() {
   (x, y) = @spot else return
+
   <div
     class="shield"
     style.left="{x}px"
