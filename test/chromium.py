@@ -47,8 +47,9 @@ class Chromium:
         return answer.get("result", {}).get("value")
 
     def becomes_true(self, code):
+        """Code that throws counts as false, since what it asks about may not be ready."""
         deadline = time.monotonic() + 60
-        while not self.run(code):
+        while not self.run(f"try {{ {code} }} catch {{ false }}"):
             if time.monotonic() > deadline:
                 return False
             time.sleep(0.5)
