@@ -14,7 +14,8 @@ import time
 
 
 class Chromium:
-    def __init__(self, program, profile, flags):
+    def __init__(self, program, profile, flags, site):
+        self.site = site
         # Chromium reads commands from descriptor 3, and answers on 4.
         self.process = subprocess.Popen(
             ["sh", "-c", 'exec "$@" 3<&0 4>&1 >/dev/null 2>&1', "sh", program, "--headless=new",
@@ -36,8 +37,8 @@ class Chromium:
             if answer.get("id") == self.calls:
                 return answer.get("result", {})
 
-    def open(self, url):
-        target = self.call("Target.createTarget", url=url)["targetId"]
+    def open(self, url, **options):
+        target = self.call("Target.createTarget", url=url, **options)["targetId"]
         self.tab = self.call("Target.attachToTarget", targetId=target, flatten=True)
 
     def run(self, code):
@@ -82,9 +83,9 @@ def open_game(flags=()):
     signal.alarm(240)
 
     with tempfile.TemporaryDirectory(ignore_cleanup_errors=True) as profile:
-        browser = Chromium(program, profile, flags)
+        browser = Chromium(program, profile, flags, f"http://127.0.0.1:{server.server_port}")
         try:
-            browser.open(f"http://127.0.0.1:{server.server_port}/")
+            browser.open(browser.site)
             yield browser
         finally:
             browser.close()
