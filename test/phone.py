@@ -31,6 +31,7 @@ class Phone:
         self.width, self.height = width, height
         self.middle = (width / 2, height / 2)
         self.fingers = {}
+        browser.becomes_true("document.querySelector('.map') != null")
         self.call("Page.close")
         browser.open("about:blank", **browser.call("Target.createBrowserContext"))
         self.call(
@@ -115,9 +116,11 @@ class Phone:
         for _ in range(10):
             left, top, right, bottom = self.box(f"button('{label}')")
             if bottom <= self.height:
-                self.land(1, between((left, top), (right, bottom), 0.5))
-                self.touch("touchEnd", {1: self.fingers.pop(1)})
-                return
+                # No frame is awaited in between, since a slow one would make it a long press.
+                point = {"x": (left + right) / 2, "y": (top + bottom) / 2}
+                for kind in ["touchStart", "touchEnd"]:
+                    self.call("Input.dispatchTouchEvent", type=kind, touchPoints=[point])
+                return self.run("frames_pass(2)")
             self.swipe((self.width - 8, self.height - 40), (self.width - 8, self.height - 240))
         raise AssertionError(f"swipes didn't reach {label}")
 
