@@ -19,7 +19,9 @@ You can take a cloud back for free: the latest with Take back, or any of them fr
 - A browser that's killed may lose its latest wins.
 - "Next landscape" goes in order, even to a level that's already won.
 - An earned star is solid, and the others are hollow. In high contrast the map and the ledger keep their colors, and the rest takes the theme's.
-- A swipe that starts on the map or on a slider changes the aim, and one from anywhere else just scrolls. On a phone that's held sideways, the map leaves a thumb's width on each side.
+- A swipe with one finger that starts on the map or on a slider changes the aim, and one from anywhere else just scrolls. On a phone that's held sideways, the map leaves a thumb's width on each side.
+- Two fingers that land on the map before either moves are a pinch, at any stage of the game. They zoom and move the page, and the aim goes back to what it was before the first landed. It's the same if one of them lands beside the map, unless that's on a slider. A finger counts as moving once it's 8 px from where it landed, and a second that lifts before either has moved doesn't spoil a drag.
+- A second finger that joins a drag already under way does nothing to it, even if it moves. The drag goes on aiming, and the page doesn't zoom. To pinch, lift both and begin again.
 - A double click or tap in a dialog, or on "Next landscape", counts as one. For 0.6 seconds, a press within a thumb's width of the last does nothing.
 
 ## The flight log
@@ -87,6 +89,11 @@ A level's log:
 - **A log holds at most 20 entries,** including one for each cloud in the game whose water has stopped. It drops an entry only to make room, and then the oldest that isn't in the game.
 - **Selecting an entry or using its aim changes no water and no clouds.** Using an aim works only while a cloud can be aimed.
 
+Fingers on the map:
+
+- **A pinch gives back the aim.** If two fingers land on the map before either moves, then once one has moved or the browser has taken them over, the aim is what it was before the first landed. That the page reports each finger and sets that aim, that the browser zooms, and a pinch with one finger off the map, are only tested.
+- **One finger or the mouse aims,** and once a drag is under way, no other finger that lands, moves or lifts can take it over.
+
 ### Where the proofs stop
 
 - They don't show that a flight ends, or that the game never stops with an error. They say what's true of each step that finishes.
@@ -112,6 +119,7 @@ A level's log:
 - That the log's buttons do only what they say, and work by keyboard and by touch. That a cloud's track and rain stay the same when it moves up. The wording of a miss and of the present figures, and which entry the banner and the map show.
 - That the page fits at 1280 by 800, 1366 by 625 and 390 by 800. That nothing is wider than the screen and each slider's reading is on one line, at a spread of widths from 320 px.
 - That a thumb can scroll to every control without changing the aim, at a spread of sizes from 320 px wide, upright and sideways.
+- That pinches on the map bring the page back from the closest zoom, while aiming, in flight and after a win. That two fingers move the view, that one aims at the same spot zoomed or not, and that a finger that joins a drag doesn't zoom.
 - That a double press on a dialog's button presses nothing beneath it, by mouse or by finger.
 - That the stars, the gauges, the ledger, the map's key and the side view show in high contrast, light or dark.
 - That no two levels share a title, and that the game on the page is the open level's.
@@ -128,6 +136,6 @@ Everything is in site/src, but for the scripts in test/, which drive Chromium wh
 | land/, levels.stet | The six landscapes, and how each is raised and eroded |
 | picture/ | Drawing on the canvas |
 | session.stet, progress.stet | The state of play, and the saved stars with their claims |
-| app.stet, views/ | The page |
+| app.stet, views/ | The page. views/gesture.stet tells a drag from a pinch, with its claims |
 
-The page uses Stet's look, icons, tabs, dialog and shortcuts. It leaves out extra/data_table, since the water ledger is the legend of a bar, with five fixed figures and nothing to sort, and the log is a few cards in a fixed order, each with its own lines for the cactuses. It leaves out widgets/list_keys, since the log's radio buttons already have the arrow keys. It leaves out toasts, since a cloud's result has to stay in view while the next is aimed, and tooltips, since the controls have visible labels.
+The page uses Stet's look, icons, tabs, dialog and shortcuts. It leaves out extra/data_table, since the water ledger is the legend of a bar, with five fixed figures and nothing to sort, and the log is a few cards in a fixed order, each with its own lines for the cactuses. It leaves out widgets/list_keys, since the log's radio buttons already have the arrow keys. It leaves out extra/zoomable and extra/gestures, which zoom a picture inside its frame and take one finger to pan, since here a pinch zooms the whole page and one finger aims. It leaves out toasts, since a cloud's result has to stay in view while the next is aimed, and tooltips, since the controls have visible labels.

@@ -36,6 +36,9 @@ dialog { background: var(--dusk) }
   background: linear-gradient(#1c2f55, #3d5087 max(20%, 7rem), #c98d84 max(38%, 11rem), #3b3560 70%, var(--night));
 }
 
+/* A finger that joins a drag on the map doesn't zoom the page, wherever it lands. */
+.game:has(.aiming.dragged) { touch-action: none }
+
 /* On an upright phone the map stays in view while the log scrolls. So does a win's banner. */
 @media (width < 56rem) and (min-height: 38rem) and (max-aspect-ratio: 3 / 4) {
   .level { --banner-kept: 0rem }

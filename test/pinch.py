@@ -85,6 +85,32 @@ def check_a_brush_leaves_a_drag(phone):
     assert (phone.zoom(), phone.aim()) == (1, [150, 100, 1200]), (phone.zoom(), phone.aim())
 
 
+def check_a_late_finger_does_nothing(phone):
+    """It joins a drag on the map or above it, and rests or moves while the drag goes on."""
+    for down, travel in [(0.5, 0), (0.5, 100), (-0.2, 100)]:
+        phone.land(1, phone.on_map(0.4, 0.5))
+        phone.slide({1: phone.on_map(0.37, 0.5)}, steps=1)
+        x, y = phone.on_map(0.7, down)
+        phone.land(2, (x, y))
+        phone.slide({1: phone.on_map(0.01, 0.99), 2: (x + travel, y)}, steps=3)
+        phone.lift(2, 1)
+        assert (phone.view(), phone.aim()) == ([1, 0, 0], [150, 100, 1200]), (phone.view(), phone.aim())
+
+
+def check_a_finger_aims_true_when_zoomed(phone):
+    """A finger on the same spot of the map gives the same aim, zoomed or not."""
+    def aim_at_spot():
+        left, top, right, bottom = phone.box()
+        spot = (left + 0.25 * (right - left), top + 0.3 * (bottom - top))
+        phone.swipe(phone.on_map(0.5, 0.5), spot)
+        return phone.aim()
+
+    aim = aim_at_spot()
+    phone.set_aim(OPENING_AIM)
+    phone.pinch(phone.on_map(0.35, 0.5), 140, 260)
+    assert phone.zoom() > 1.3 and aim_at_spot() == aim != OPENING_AIM, (phone.zoom(), phone.aim(), aim)
+
+
 def totals(phone):
     return phone.run("""Object.fromEntries(all(".gauge").map(gauge => [
       gauge.querySelector("strong").textContent, +gauge.querySelector("b").textContent]))""")
@@ -97,3 +123,5 @@ with open_game() as browser:
     check_a_chosen_aim_is_kept(Phone(browser, 390, 800))
     check_two_fingers_move_the_view_and_one_aims(Phone(browser, 844, 390))
     check_a_brush_leaves_a_drag(Phone(browser, 390, 800))
+    check_a_late_finger_does_nothing(Phone(browser, 390, 800))
+    check_a_finger_aims_true_when_zoomed(Phone(browser, 390, 800))

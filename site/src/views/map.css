@@ -1,5 +1,5 @@
 .map { position: relative; aspect-ratio: 12 / 7; user-select: none }
-.aiming { cursor: crosshair; touch-action: none }
+.aiming { cursor: crosshair; touch-action: pinch-zoom }
 canvas { position: absolute; inset: 0; width: 100%; height: 100% }
 
 .tag {

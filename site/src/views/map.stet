@@ -1,33 +1,51 @@
 import browser
 import ../picture/aiming
 import ../picture/camera
+import ../rules/cloud { Shot }
 import ../rules/grid { xy }
 import ../session
+import ./gesture { Gesture, Pointer }
 import ./scene
 
-fn aim_at(event: PointerEvent) {
+fn shot_at(event: PointerEvent) -> Shot {
   point = xy(event.x, event.y) * (camera.width / event.width)
-  session.aim(aiming.shot_toward(session.world.start, session.shot, point))
+  aiming.shot_toward(session.world.start, session.shot, point)
+}
+
+// A browser can make a pinch of a pen and a finger, so a pen counts as one.
+fn pointer_of(event: PointerEvent) -> Pointer {
+  zoom = window.visual_viewport?.scale else 1.0
+  Pointer {
+    id: event.id,
+    is_finger: event.touch or event.pen,
+    place: xy(event.client_x, event.client_y) * zoom,
+  }
+}
+
+fn set_aim(wanted: Shot?) {
+  if wanted is some(shot) { session.aim(shot) }
 }
 
 pub view Landscape() {
-  var dragging_pointer: Int? = none
+  var gesture = Gesture()
 
-  fn let_go(event: PointerEvent) {
-    if @dragging_pointer == event.id { @dragging_pointer = none }
+  fn count_fingers() {
+    document.on_touchstart(touch => @gesture.count_fingers(touch.touches.size), passive: true)
+    document.on_touchend(touch => @gesture.count_fingers(touch.touches.size), passive: true)
   }
 
   <div
     class="map"
     class.aiming={session.is_aiming}
+    class.dragged={@gesture.is_finger_dragging()}
+    on.mount={count_fingers()}
     on.pointerdown={
-      if event.button != 0 or (@dragging_pointer is some(id) and id != event.id) { return }
-      @dragging_pointer = event.id
-      aim_at(event)
+      if event.button != 0 { return }
+      set_aim(@gesture.press(pointer_of(event), session.shot, shot_at(event)))
     }
-    on.pointermove={if @dragging_pointer == event.id { aim_at(event) }}
-    on.pointerup={let_go(event)}
-    on.pointercancel={let_go(event)}
+    on.pointermove={set_aim(@gesture.move(pointer_of(event), shot_at(event)))}
+    on.pointerup={@gesture.lift(event.id)}
+    on.pointercancel={set_aim(@gesture.cancel(event.id))}
   >
     <canvas
       class="land"

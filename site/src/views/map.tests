@@ -100,7 +100,8 @@ test "a second finger that brushes the map doesn't spoil a drag" {
 test "the finger that began a drag has the aim until it lifts, and then another can take it" {
   set_time_limit(120s)
   tab = open_game()
-  tab.finger_down(css(".map"), 100.0, 530.0)
+  tab.finger_down(css(".map"), 300.0, 300.0)
+  tab.finger_move(css(".map"), 100.0, 530.0)
   aimed = readings(tab)
   tab.finger_down(css(".map"), 600.0, 300.0, finger: 2)
   tab.finger_move(css(".map"), 500.0, 200.0, finger: 2)
@@ -115,4 +116,18 @@ test "the finger that began a drag has the aim until it lifts, and then another 
   expect readings(tab) == aimed
   tab.finger_down(css(".map"), 100.0, 20.0)
   expect readings(tab)[0] == "30°"
+}
+
+test "a finger that taps the map keeps its aim, even if it's brushed or interrupted" {
+  set_time_limit(120s)
+  tab = open_game()
+  tab.finger_down(css(".map"), 100.0, 530.0)
+  if each(false, true) {
+    tab.finger_down(css(".map"), 600.0, 300.0, finger: 2)
+    tab.finger_move(css(".map"), 603.0, 302.0, finger: 2)
+    tab.finger_up(finger: 2)
+  }
+
+  if each(false, true) { tab.cancel_touch() } else { tab.finger_up() }
+  expect readings(tab) == ["150°", "100%", "1,200 m"]
 }
