@@ -1,6 +1,7 @@
 import test_tabs { BrowserTab, css, open_blank_tab, open_tab, wait }
 import ./player
 import ./rules/cloud { Shot }
+import ./samples { monsoon, the_divide, to_hugo_and_ines, to_juana }
 
 with test_tabs
 
@@ -26,7 +27,7 @@ test "the sand that drains to a cactus is pinker than the sand that doesn't" {
 test "the vanes show how the wind turns" {
   set_time_limit(120s)
   tab = player.open_game()
-  player.open_level(tab, 6)
+  player.open_level(tab, monsoon)
   expect tab.texts(css(".vane")) == ["Wind at sea 58°", "Inland 127°"]
 }
 
@@ -53,7 +54,7 @@ test "another level has its own land, with a green catchment where the first had
   tab = player.open_game()
   map = tab.bounding_box(css(".land"))
   first = tab.color_at(css(".land"), map.width * 0.68, map.height * 0.8)
-  player.open_level(tab, 6)
+  player.open_level(tab, monsoon)
   last = tab.color_at(css(".land"), map.width * 0.68, map.height * 0.8)
   expect first.r > first.g and last.g > last.r
 }
@@ -70,7 +71,7 @@ fn cloud_top(tab: BrowserTab) -> F64 {
 test "neither the advice nor a miss overlaps the highest cloud" {
   set_time_limit(240s)
   tab = player.open_game()
-  player.open_level(tab, 5)
+  player.open_level(tab, the_divide)
   for has_missed in [false, true] {
     if has_missed {
       player.play(tab, Shot { heading: 90, push: 50, height: 800 })
@@ -98,8 +99,8 @@ fn open_monsoon_on_phone() -> BrowserTab {
   tab.resize(390, 800)
   tab.visit("/")
   tab.set_frame_rate(4)
-  player.open_level(tab, 6)
-  player.aim(tab, Shot { heading: 48, push: 80, height: 1400 })
+  player.open_level(tab, monsoon)
+  player.aim(tab, to_hugo_and_ines)
   tab
 }
 
@@ -144,7 +145,7 @@ test "on a phone the map stays in view while the log is used" {
 
   // A win shows, however far down the page has been scrolled.
   for key in ["s", "f"] { tab.press(key) }
-  player.aim(tab, Shot { heading: 106, push: 40, height: 1500 })
+  player.aim(tab, to_juana)
   tab.focus("Entry 1")
   for key in ["s", "f"] { tab.press(key) }
   expect is_in_view(tab, ".reward button")

@@ -1,10 +1,9 @@
-import ./levels
-import ./rules/cloud { Shot }
 import ./rules/flight { Share }
+import ./samples { monsoon, straight }
 
 test "a miss counts what dry ground took on each cactus's slopes that it rained on" {
   report = Report {
-    shot: Shot { heading: 90, push: 50, height: 1200 },
+    shot: straight,
     cloud: 1,
     track: [],
     shares: [12, 0, 30].map(landed => Share { landed, drunk: 0, total: 0 }),
@@ -13,7 +12,7 @@ test "a miss counts what dry ground took on each cactus's slopes that it rained 
     carried_off: 700,
   }
 
-  expect why_missed(levels.all[5].cactuses, report)
+  expect why_missed(monsoon.cactuses, report)
     == "No water reached a cactus. 700 units never fell."
       + " Dry ground took the 12 that landed on Hugo's slopes and the 30 on Juana's."
 }

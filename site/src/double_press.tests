@@ -3,6 +3,7 @@ import test_tabs { BrowserTab, css, wait }
 import ./player { open_level, readings }
 import ./rules/cloud { Shot }
 import ./rules/grid { Vector, xy }
+import ./samples { crosswind, to_alma }
 
 with test_tabs
 
@@ -57,7 +58,7 @@ test "a double press in Solution sets the aim that it gives" {
   for button in ["Send the cloud", "Skip ahead"] { tab.click(button) }
   expect player.message(tab) == "The desert is in flower, with 1 cloud."
 
-  open_level(tab, 4)
+  open_level(tab, crosswind)
   open_solution(tab)
   press_twice(tab, pointer, middle(tab, "Aim cloud 2"))
   expect readings(tab) == ["138°", "90%", "1,200 m"]
@@ -115,7 +116,7 @@ test "a double press on any dialog's button is a single one, whatever lies benea
   pointer = each(Pointer.mouse, Pointer.finger)
   tab = open_with(pointer)
   tab.resize(640, 480)
-  open_level(tab, 4)
+  open_level(tab, crosswind)
   for _ in 0..3 {
     for key in ["s", "f", "z"] { tab.press(key) }
   }
@@ -135,7 +136,7 @@ test "a double press on Next landscape, or outside a dialog, leaves the aim alon
   set_time_limit(240s)
   pointer = each(Pointer.mouse, Pointer.finger)
   tab = open_with(pointer)
-  player.play(tab, Shot { heading: 64, push: 30, height: 1500 })
+  player.play(tab, to_alma)
   wait(1s)
   (button, map) = (tab.bounding_box("Next landscape"), tab.bounding_box(css(".map")))
   spot = xy(button.x + button.width / 2.0, button.y + button.height - 4.0)

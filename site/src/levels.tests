@@ -4,6 +4,7 @@ import ./rules/cloud { Heading }
 import ./rules/game { Game }
 import ./rules/ground { Ground }
 import ./rules/slopes
+import ./samples { straight }
 
 // Sends each cloud, and expects it and its runoff to be gone within half a minute of play.
 fn outcome(world: World, shots: [Shot]) -> Game {
@@ -22,7 +23,7 @@ test "each level is won by its solution, and not by the opening aim" {
   world = level.world()
   solved = outcome(world, level.solution)
   expect solved.phase() == :won and solved.sent == level.par()
-  expect outcome(world, [Shot { heading: 90, push: 50, height: 1200 }]).phase() != :won
+  expect outcome(world, [straight]).phase() != :won
 }
 
 test "no level has a hollow in which water could stand for ever" {

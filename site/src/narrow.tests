@@ -3,10 +3,9 @@ import test_tabs { BrowserTab, css, wait }
 import ./levels
 import ./player { open_level, play, readings }
 import ./rules/cloud { Shot }
+import ./samples { farthest, monsoon }
 
 with test_tabs
-
-const farthest = Shot { heading: 150, push: 100, height: 2400 }
 
 // Whether each match is all on a screen of this width.
 fn is_within(tab: BrowserTab, selector: Str, width: Int) -> Bool {
@@ -24,7 +23,7 @@ test "a narrow phone shows all six tabs, both winds and the height on one line" 
   set_time_limit(120s)
   width = each(320, 360, 390)
   tab = player.open_touch_screen(width, 800)
-  open_level(tab, 6)
+  open_level(tab, monsoon)
   play(tab, farthest)
   expect not tab.overflows_horizontally(css("html, [role=tablist]"))
   expect tab.count(css("[role=tab] .stars")) == 6 and tab.count(css(".vane")) == 2
@@ -48,9 +47,9 @@ fn expect_to_fit(tab: BrowserTab) {
 test "nothing is wider than the screen, on any level or in any dialog" {
   set_time_limit(600s)
   tab = if each(true, false) { player.open_touch_screen(320, 800) } else { player.open_game() }
-  for index, level in levels.all {
+  for level in levels.all {
     // This leaves the longest readings, and every mark in the map's key.
-    open_level(tab, index + 1)
+    open_level(tab, level)
     play(tab, Shot { heading: 90, push: 50, height: 800 })
     player.aim(tab, farthest)
     expect_to_fit(tab)

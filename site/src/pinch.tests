@@ -1,8 +1,8 @@
 // What two fingers on the map do to the aim. The scripts in test/ check what they do to the zoom.
 import test_tabs { BrowserTab, css }
 import ./player { readings }
-import ./rules/cloud { Shot }
 import ./rules/grid { Vector, xy }
+import ./samples { to_hugo_and_ines }
 
 with test_tabs
 
@@ -22,7 +22,7 @@ fn slide(tab: BrowserTab, finger: Int, offset: Vector) {
 test "a pinch leaves the aim as it was, whichever finger moves, however far, and however it ends" {
   set_time_limit(300s)
   tab = player.open_touch_screen(390, 800)
-  player.aim(tab, Shot { heading: 48, push: 80, height: 1400 })
+  player.aim(tab, to_hugo_and_ines)
   tremor = each(0.0, 4.0)
   for moving in [1, 2] {
     for offset in [xy(10.0, 0.0), xy(-90.0, 0.0), xy(60.0, 60.0)] {

@@ -1,5 +1,6 @@
 // Steps and questions that the page tests share.
 import test_tabs { BrowserTab, TestColor, css, open_blank_tab, open_tab, wait }
+import ./levels { Level }
 import ./picture/camera
 import ./rules/cloud { Shot }
 import ./rules/grid { Vector }
@@ -43,5 +44,7 @@ pub fn message(tab: BrowserTab) -> Text { tab.texts(css(".message")).join("") }
 
 pub fn entry_names(tab: BrowserTab) -> List<Text> { tab.texts(css(".entry .name")) }
 
-// Levels are numbered from 1.
-pub fn open_level(tab: BrowserTab, number: Int) { tab.click(css("[role=tab]:nth-child({number})")) }
+pub fn open_level(tab: BrowserTab, level: Level) {
+  index = levels.all.find_where(other => other.title == level.title) else panic("no such level")
+  tab.click(css("[role=tab]:nth-child({index + 1})"))
+}

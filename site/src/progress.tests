@@ -1,10 +1,8 @@
 import test_tabs { BrowserTab, becomes_true, css, wait }
 import ./player { message, open_game, open_level, play, readings }
-import ./rules/cloud { Shot }
+import ./samples { crosswind, downpour, first_rain, monsoon, straight, to_alma, to_beto }
 
 with test_tabs
-
-const straight = Shot { heading: 90, push: 50, height: 1200 }
 
 fn first_level_stars(tab: BrowserTab) -> Text {
   tab.texts(css("[role=tab]:first-child .earned")).join("")
@@ -38,7 +36,7 @@ test "only the best result is kept, and a reload goes on from the first unfinish
   expect first_level_stars(tab) == "★★"
 
   tab.click("Start over")
-  play(tab, levels.all[0].solution[0])
+  play(tab, to_alma)
   tab.click("Start over")
   for _ in 0..2 { play(tab, straight) }
   expect tab.texts(css(".banner .earned")) == ["★★"]
@@ -50,13 +48,13 @@ test "only the best result is kept, and a reload goes on from the first unfinish
 test "leaving in the middle of a winning flight earns nothing, and starts the other level afresh" {
   set_time_limit(120s)
   tab = open_game()
-  player.aim(tab, levels.all[0].solution[0])
+  player.aim(tab, to_alma)
   tab.click("Send the cloud")
   wait(2s)
-  open_level(tab, 1)
+  open_level(tab, first_rain)
   expect tab.is_visible("1,000 sent")
 
-  open_level(tab, 4)
+  open_level(tab, crosswind)
   wait(2s)
   expect tab.is_visible("0 sent") and tab.is_visible("4 of 4 left") and tab.is_disabled("Take back")
   expect readings(tab) == ["90°", "50%", "1,200 m"] and tab.count(css(".remembered .flight")) == 0
@@ -66,8 +64,8 @@ test "leaving in the middle of a winning flight earns nothing, and starts the ot
 test "winning the last level first leads back to the ones that were skipped" {
   set_time_limit(120s)
   tab = open_game()
-  open_level(tab, 6)
-  for shot in levels.all[5].solution { play(tab, shot) }
+  open_level(tab, monsoon)
+  for shot in monsoon.solution { play(tab, shot) }
   tab.click("Next landscape")
   expect tab.texts(css(".banner h2")) == ["First Rain"]
 }
@@ -77,7 +75,7 @@ test "a save that can't be read doesn't stop the game" {
   tab = open_game()
   tab.store(:local, "results", "not a record")
   tab.reload()
-  play(tab, levels.all[0].solution[0])
+  play(tab, to_alma)
   expect first_level_stars(tab) == "★★★" and tab.stored(:local, "results.unread") == "not a record"
 
   // Only a win saves over such text.
@@ -89,14 +87,14 @@ test "a flood earns no stars, though the cactus flowered on the way" {
   set_time_limit(120s)
   tab = open_game()
   play(tab, straight)
-  play(tab, Shot { heading: 58, push: 20, height: 1500 })
+  play(tab, downpour)
   expect tab.is_visible("flooded") and first_level_stars(tab) == ""
 }
 
 test "a win that's watched to its end is saved, and taking it back keeps the stars" {
   set_time_limit(120s)
   tab = open_game()
-  player.aim(tab, levels.all[0].solution[0])
+  player.aim(tab, to_alma)
   tab.click("Send the cloud")
   expect becomes_true(30s, () => tab.is_visible("flowering"))
   expect first_level_stars(tab) == ""
@@ -111,9 +109,9 @@ test "two tabs that play at once keep the best of both" {
   (ann, bo) = (open_game(), open_game())
   play(bo, straight)
   bo.click("Send the cloud")
-  play(ann, levels.all[0].solution[0])
+  play(ann, to_alma)
   ann.click("Next landscape")
-  play(ann, levels.all[1].solution[0])
+  play(ann, to_beto)
   bo.click("Skip ahead")
   expect bo.texts(css(".banner .earned")) == ["★★"]
   for tab in [ann, bo] { expect all_stars(tab) == [3, 3, 0, 0, 0, 0] }
@@ -142,7 +140,7 @@ test "a win still counts for this visit when the browser can't save it" {
   set_time_limit(120s)
   tab = open_game()
   tab.set_storage_full(true)
-  play(tab, levels.all[0].solution[0])
+  play(tab, to_alma)
   expect tab.texts(css(".banner .earned")) == ["★★★"] and tab.stored(:local, "results") is none
   tab.click("Next landscape")
   expect tab.texts(css(".banner h2")) == ["Three Passes"]
@@ -153,7 +151,7 @@ test "a win still counts for this visit when the browser can't save it" {
 test "a win outlasts another tab's save at the same moment" {
   set_time_limit(120s)
   tab = open_game()
-  play(tab, levels.all[0].solution[0])
+  play(tab, to_alma)
   tab.store(:local, "results", `{"fewest_clouds": {"Monsoon": 2}}`)
   tab.reload()
   expect all_stars(tab) == [3, 0, 0, 0, 0, 3]
@@ -163,11 +161,11 @@ test "wins are saved again once there's room, even if another tab has saved mean
   set_time_limit(120s)
   tab = open_game()
   tab.set_storage_full(true)
-  play(tab, levels.all[0].solution[0])
+  play(tab, to_alma)
   tab.set_storage_full(false)
   tab.store(:local, "results", `{"fewest_clouds": {"Monsoon": 2}}`)
   tab.click("Next landscape")
-  play(tab, levels.all[1].solution[0])
+  play(tab, to_beto)
   tab.reload()
   expect all_stars(tab) == [3, 3, 0, 0, 0, 3]
 }
@@ -190,7 +188,7 @@ test "whatever befalls the storage, no star leaves the screen, and the next win 
   (was_full, kind) = (each(false, true), each(Upset.all))
   tab = open_game()
   tab.set_storage_full(was_full)
-  play(tab, levels.all[0].solution[0])
+  play(tab, to_alma)
   tab.set_storage_full(false)
   upset(tab, kind)
   expect first_level_stars(tab) == "★★★"

@@ -1,8 +1,8 @@
 // Getting to the controls with a thumb, which can't scroll from the map or from a slider.
 import test_tabs { BoundingBox, BrowserTab, css, wait }
 import ./player { readings }
-import ./rules/cloud { Shot }
 import ./rules/grid { Vector, xy }
+import ./samples { monsoon, too_high }
 
 with test_tabs
 
@@ -119,10 +119,8 @@ fn Screen.reaches_all(self, part: Str, holders: [Str] = []) -> Bool {
 test "on any screen, a thumb gets from the map to every control without changing the aim" {
   set_time_limit(600s)
   tab = player.open_touch_screen(390, 800)
-  player.open_level(tab, 6)
-  for _ in 0..2 {
-    player.play(tab, Shot { heading: 90, push: 50, height: 2400 })
-  }
+  player.open_level(tab, monsoon)
+  for _ in 0..2 { player.play(tab, too_high) }
 
   aimed = readings(tab)
   width = each(320, 456, 568, 895, 896, 1344)

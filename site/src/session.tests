@@ -1,11 +1,8 @@
 import test_tabs { BrowserTab, css, wait }
 import ./player { message, open_game, readings }
+import ./samples { crosswind, downpour, farthest, first_rain, straight, three_passes }
 
 with test_tabs
-
-const straight = Shot { heading: 90, push: 50, height: 1200 }
-const downpour = Shot { heading: 58, push: 20, height: 1500 }
-const wasted = Shot { heading: 150, push: 100, height: 2400 }
 
 fn standing(tab: BrowserTab) -> List<Text> { tab.texts(css(".clouds-left, .amount b, .sent")) }
 
@@ -31,9 +28,9 @@ test "the clouds run out, and starting over brings them back" {
   set_time_limit(120s)
   tab = open_game()
   player.play(tab, straight)
-  player.play(tab, wasted)
+  player.play(tab, farthest)
   expect message(tab).starts_with("No water reached a cactus.")
-  player.play(tab, wasted)
+  player.play(tab, farthest)
   expect message(tab).starts_with("That was the last cloud.") and tab.is_disabled("Send the cloud")
   tab.click("Start over")
   expect standing(tab) == ["3 of 3 left", "0", "0 sent"] and tab.is_disabled("Take back")
@@ -61,7 +58,7 @@ test "a double click sends one cloud" {
 test "flooding the second cactus loses the level, though the first is still dry" {
   set_time_limit(120s)
   tab = open_game()
-  player.open_level(tab, 4)
+  player.open_level(tab, crosswind)
   player.play(tab, Shot { heading: 120, push: 100, height: 1400 })
   expect standing(tab) == ["3 of 4 left", "0", "229", "1,000 sent"]
   expect message(tab) == "That was too much for Elio. Take the cloud back, or start over."
@@ -71,7 +68,7 @@ test "flooding the second cactus loses the level, though the first is still dry"
 test "starting over goes back to the first cloud's aim, on ground that's dry again" {
   set_time_limit(120s)
   tab = open_game()
-  player.play(tab, wasted)
+  player.play(tab, farthest)
   player.play(tab, straight)
   tab.click("Start over")
   expect readings(tab) == ["150°", "100%", "2,400 m"]
@@ -87,7 +84,7 @@ test "random play doesn't break the page, or mix up its levels" {
 test "a stray arrow key on the levels doesn't cost a level that's half played" {
   set_time_limit(120s)
   tab = open_game()
-  player.open_level(tab, 4)
+  player.open_level(tab, crosswind)
   for key in ["s", "f", "right", "left"] { tab.press(key) }
   expect tab.is_visible("3 of 4 left") and tab.is_enabled("Take back")
 }
@@ -112,15 +109,15 @@ test "a level that isn't won is just as it was left, whatever is done in another
       }
       :rained => player.play(tab, straight)
       :flooded => for shot in [straight, downpour] { player.play(tab, shot) }
-      :out_of_clouds => for _ in 0..3 { player.play(tab, wasted) }
+      :out_of_clouds => for _ in 0..3 { player.play(tab, farthest) }
     }
 
     left = everything(tab)
-    player.open_level(tab, 2)
+    player.open_level(tab, three_passes)
     tab.press("r")
-    player.play(tab, wasted)
+    player.play(tab, farthest)
     wait(1s)
-    player.open_level(tab, 1)
+    player.open_level(tab, first_rain)
     expect everything(tab) == left
 
     // A cloud that was in the air flies on.
@@ -133,8 +130,8 @@ test "a level that was won starts afresh, and leaves the focus on the levels" {
   set_time_limit(120s)
   tab = open_game()
   player.play(tab, straight)
-  player.open_level(tab, 2)
-  player.open_level(tab, 1)
+  player.open_level(tab, three_passes)
+  player.open_level(tab, first_rain)
   player.play(tab, straight)
   tab.click("Next landscape")
   tab.press_in(css("[role=tab]:nth-child(2)"), "left")

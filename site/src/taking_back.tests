@@ -1,13 +1,13 @@
 // Taking a cloud back from the flight log, as a player does it.
 import test_tabs { BrowserTab, css, open_blank_tab, wait }
+import ./levels { Level }
 import ./player { message, open_game, open_level, play, readings }
 import ./rules/cloud { Shot }
+import ./samples {
+  crosswind, first_rain, monsoon, straight, to_alma, to_dalia, to_elio, to_juana, too_high,
+}
 
 with test_tabs
-
-const straight = Shot { heading: 90, push: 50, height: 1200 }
-const too_high = Shot { heading: 90, push: 50, height: 2400 }
-const to_alma = Shot { heading: 64, push: 30, height: 1500 }
 
 fn button(entry: Int) -> Text { "Take this cloud back, from entry {entry}" }
 
@@ -20,7 +20,7 @@ fn stars(tab: BrowserTab, level: Int) -> Text {
   tab.texts(css("[role=tab]:nth-child({level}) .earned")).join("")
 }
 
-fn after_playing(level: Int, shots: [Shot]) -> BrowserTab {
+fn after_playing(level: Level, shots: [Shot]) -> BrowserTab {
   tab = open_game()
   open_level(tab, level)
   for shot in shots { play(tab, shot) }
@@ -29,7 +29,7 @@ fn after_playing(level: Int, shots: [Shot]) -> BrowserTab {
 
 test "taking back a wasted cloud earns and saves another star" {
   set_time_limit(120s)
-  tab = after_playing(1, [too_high, to_alma])
+  tab = after_playing(first_rain, [too_high, to_alma])
   expect stars(tab, 1) == "★★"
   tab.click(button(1))
   expect message(tab) == "The desert is in flower, with 1 cloud."
@@ -41,10 +41,7 @@ test "taking back a wasted cloud earns and saves another star" {
 
 test "the cloud's water goes, its entry stays, and the later cloud moves up" {
   set_time_limit(120s)
-  tab = after_playing(6, [
-    Shot { heading: 106, push: 40, height: 1500 },
-    Shot { heading: 30, push: 40, height: 1600 },
-  ])
+  tab = after_playing(monsoon, [to_juana, Shot { heading: 30, push: 40, height: 1600 }])
   expect tab.texts(css(".amount b")) == ["0", "272", "478"] and tab.count(css(".moved")) == 0
   tab.click(button(1))
   expect standing(tab) == ["3 of 4 left", "0", "272", "0", "128", "600"]
@@ -57,7 +54,7 @@ test "the cloud's water goes, its entry stays, and the later cloud moves up" {
 
 test "taking back an earlier cloud can undo a flood" {
   set_time_limit(120s)
-  tab = after_playing(4, [
+  tab = after_playing(crosswind, [
     Shot { heading: 120, push: 100, height: 1600 },
     Shot { heading: 140, push: 100, height: 1200 },
   ])
@@ -69,10 +66,7 @@ test "taking back an earlier cloud can undo a flood" {
 
 test "a level that's won no longer keeps its stars" {
   set_time_limit(120s)
-  tab = after_playing(4, [
-    Shot { heading: 138, push: 90, height: 1200 },
-    Shot { heading: 42, push: 40, height: 1700 },
-  ])
+  tab = after_playing(crosswind, [to_elio, to_dalia])
   expect tab.texts(css(".reward .earned")) == ["★★★"]
   tab.click(button(1))
   expect standing(tab) == ["3 of 4 left", "185", "0", "58", "757"]
@@ -84,7 +78,11 @@ test "a level that's won no longer keeps its stars" {
 
 test "Take back then goes through the clouds that remain, from the latest" {
   set_time_limit(120s)
-  tab = after_playing(1, [straight, too_high, Shot { heading: 30, push: 100, height: 2400 }])
+  tab = after_playing(first_rain, [
+    straight,
+    too_high,
+    Shot { heading: 30, push: 100, height: 2400 },
+  ])
   expect tab.is_visible("0 of 3 left")
   tab.click(button(2))
   expect standing(tab) == ["1 of 3 left", "227", "233", "1,540"]
@@ -119,7 +117,7 @@ test "the button waits for the water to stop, and on the latest cloud is just li
 
 test "a flood can turn into a win, and Start over then takes the clouds that remain" {
   set_time_limit(120s)
-  tab = after_playing(1, [straight, to_alma])
+  tab = after_playing(first_rain, [straight, to_alma])
   expect tab.count(css(".gauge.flooded")) == 1 and stars(tab, 1) == ""
   tab.click(button(1))
   expect standing(tab) == ["2 of 3 left", "368", "284", "348"] and stars(tab, 1) == "★★★"
@@ -130,7 +128,7 @@ test "a flood can turn into a win, and Start over then takes the clouds that rem
 
 test "a cloud that now falls on dry ground says so, and its entry's figures stay" {
   set_time_limit(120s)
-  tab = after_playing(1, [straight, straight])
+  tab = after_playing(first_rain, [straight, straight])
   figures = css(".entry:first-child :is(.share > :not(:last-child), .places)")
   logged = tab.texts(figures)
   expect logged[2] == "drank 288" and tab.count(css(".change")) == 0
@@ -159,10 +157,7 @@ fn cactuses_in(tab: BrowserTab, entry: Int) -> List<Text> {
 
 test "an entry doesn't call a cactus flowering once the cloud that watered it has gone" {
   set_time_limit(120s)
-  tab = after_playing(6, [
-    Shot { heading: 106, push: 40, height: 1500 },
-    Shot { heading: 30, push: 40, height: 1600 },
-  ])
+  tab = after_playing(monsoon, [to_juana, Shot { heading: 30, push: 40, height: 1600 }])
   expect cactuses_in(tab, 2) == ["200 short", "flowering", "flowering"]
   tab.click(button(1))
   expect cactuses_in(tab, 2) == ["200 short", "flowering", "440 short"]
@@ -172,14 +167,14 @@ test "an entry doesn't call a cactus flowering once the cloud that watered it ha
 
 test "an entry counts no later cloud, and goes back to what was logged when it leaves the game" {
   set_time_limit(120s)
-  tab = after_playing(4, [
+  tab = after_playing(crosswind, [
     Shot { heading: 120, push: 100, height: 1600 },
     Shot { heading: 140, push: 100, height: 1200 },
   ])
   expect cactuses_in(tab, 2) == ["140 short", "26 over"]
   tab.click(button(1))
   expect cactuses_in(tab, 2) == ["140 short", "48 short"]
-  play(tab, Shot { heading: 42, push: 40, height: 1700 })
+  play(tab, to_dalia)
   expect cactuses_in(tab, 3) == ["flowering", "48 short"]
   expect cactuses_in(tab, 2) == ["140 short", "48 short"]
   tab.click("Start over")
@@ -189,7 +184,7 @@ test "an entry counts no later cloud, and goes back to what was logged when it l
 
 test "only an entry's standings follow the game, and its other figures stay as logged" {
   set_time_limit(120s)
-  tab = after_playing(1, [
+  tab = after_playing(first_rain, [
     Shot { heading: 100, push: 40, height: 1500 },
     Shot { heading: 70, push: 50, height: 1300 },
   ])
@@ -204,7 +199,7 @@ test "only an entry's standings follow the game, and its other figures stay as l
 
 test "the keys reach the button, and keep their place when it goes" {
   set_time_limit(120s)
-  tab = after_playing(1, [straight, too_high, too_high])
+  tab = after_playing(first_rain, [straight, too_high, too_high])
   tab.resize(1280, 800)
   expect tab.bounding_box(css(".map")).width == 960.0
   tab.focus("Entry 3")
@@ -220,7 +215,7 @@ test "the keys reach the button, and keep their place when it goes" {
 
 test "a double click takes back one cloud" {
   set_time_limit(120s)
-  tab = after_playing(1, [straight, too_high, too_high])
+  tab = after_playing(first_rain, [straight, too_high, too_high])
   tab.resize(1366, 625)
   tab.double_click(button(2))
   expect tab.texts(css(".gone .name")) == ["Entry 2"]

@@ -1,8 +1,8 @@
-import ../levels
+import ../samples { monsoon, the_divide }
 
 test "on all the rock of The Divide and Monsoon, pink slopes are reddish and violet ones bluish" {
   set_time_limit(120s)
-  world = levels.all[each(4, 5)].world()
+  world = [the_divide, monsoon][each(0, 1)].world()
   (terrain, land) = (world.terrain.value, Survey(world))
   var counts = [0, 0]
   for cell in grid.all_cells() {

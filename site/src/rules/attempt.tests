@@ -1,4 +1,5 @@
 import ../levels
+import ../samples { first_rain, straight }
 import ./worlds { trough }
 
 type Step = aim(Shot) | send | tick | skip_ahead | take_back | start_over
@@ -57,7 +58,7 @@ test "a game is always as if the clouds that were taken back had never been sent
 }
 
 fn by_hand(world: World, shots: [Shot]) -> Attempt {
-  var played = Attempt(world, Shot { heading: 90, push: 50, height: 1200 })
+  var played = Attempt(world, straight)
   for shot in shots {
     played.aim(shot)
     played.send()
@@ -68,8 +69,7 @@ fn by_hand(world: World, shots: [Shot]) -> Attempt {
 }
 
 test "a later cloud loses the help of the ground that an earlier one dampened" {
-  straight = Shot { heading: 90, push: 50, height: 1200 }
-  var played = by_hand(levels.all[0].world(), [straight, straight])
+  var played = by_hand(first_rain.world(), [straight, straight])
   expect played.game.ground.drunk == [227 + 288]
   played.take_back_cloud(0)
   expect played.game.ground.drunk == [227] and played.game.ledger().in_sand == 233

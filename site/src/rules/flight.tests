@@ -1,10 +1,11 @@
-import ../levels
+import ../levels { Level }
+import ../samples { first_rain, monsoon, straight, three_passes }
 import ./attempt { Attempt }
 import ./worlds { trough }
 
 // Sends each cloud in turn, and reports on the last.
 fn reported(world: World, shots: [(Int, Int, Int)]) -> Report {
-  var played = Attempt(world, Shot { heading: 90, push: 50, height: 1200 }), flight = Flight(world)
+  var played = Attempt(world, straight), flight = Flight(world)
   for (heading, push, height) in shots {
     flight = Flight(world)
     played.aim(Shot { heading, push, height })
@@ -18,8 +19,8 @@ fn reported(world: World, shots: [(Int, Int, Int)]) -> Report {
 }
 
 // Each cactus's rain, drink and total, and then what soaked in, ran off and was carried off.
-fn figures(level: Int, shots: [(Int, Int, Int)]) -> (List<(Int, Int, Int)>, Int, Int, Int) {
-  report = reported(levels.all[level].world(), shots)
+fn figures(level: Level, shots: [(Int, Int, Int)]) -> (List<(Int, Int, Int)>, Int, Int, Int) {
+  report = reported(level.world(), shots)
   shares = report.shares.map(share => (share.landed, share.drunk, share.total))
   (shares, report.soaked_in, report.ran_off, report.carried_off)
 }
@@ -33,23 +34,23 @@ test "rain counts for the cell that it lands on, and not the one under the cloud
 }
 
 test "a second cloud's report has only its own water" {
-  expect figures(0, [(90, 50, 1200)]) == ([(294, 227, 227)], 233, 479, 61)
-  expect figures(0, [(90, 50, 1200), (90, 50, 1200)]) == ([(294, 288, 515)], 14, 637, 61)
+  expect figures(first_rain, [(90, 50, 1200)]) == ([(294, 227, 227)], 233, 479, 61)
+  expect figures(first_rain, [(90, 50, 1200), (90, 50, 1200)]) == ([(294, 288, 515)], 14, 637, 61)
 }
 
 test "each cactus has its own share of a cloud" {
-  expect figures(5, [(48, 80, 1400)])
+  expect figures(monsoon, [(48, 80, 1400)])
     == ([(314, 289, 289), (394, 335, 335), (57, 0, 0)], 220, 83, 73)
 }
 
 test "a miss names the larger loss" {
-  expect reported(levels.all[0].world(), [(90, 50, 2400)]).miss() == some(:never_fell(1000))
-  expect reported(levels.all[1].world(), [(90, 50, 1200)]).miss() == some(:astray(991))
+  expect reported(first_rain.world(), [(90, 50, 2400)]).miss() == some(:never_fell(1000))
+  expect reported(three_passes.world(), [(90, 50, 1200)]).miss() == some(:astray(991))
 }
 
 fn miss_with(landed: Int, drunk: Int, carried_off: Int) -> Loss? {
   Report {
-    shot: Shot { heading: 90, push: 50, height: 1200 },
+    shot: straight,
     cloud: 1,
     track: [],
     shares: [Share { landed: 0, drunk: 0, total: 50 }, Share { landed, drunk, total: drunk }],

@@ -1,9 +1,9 @@
 import ../levels
-import ./cloud { Shot }
+import ../samples { too_high }
 
 fn add_cloud(edit log: FlightLog) {
   log.add(Report {
-    shot: Shot { heading: 90, push: 50, height: 2400 },
+    shot: too_high,
     cloud: log.in_game.size + 1,
     track: [],
     shares: [],

@@ -1,5 +1,5 @@
-import ../levels
 import ../picture/survey { Survey }
+import ../samples { monsoon, straight, to_hugo_and_ines }
 import ./flight { Report, Share }
 import ./game { Game, Waypoint }
 import ./log { Entry }
@@ -46,14 +46,14 @@ fn replayed(before: Game, land: Survey, shot: Shot) -> Report {
 
 test "the log has an entry for just the clouds whose water stopped" (steps: Steps) {
   set_time_limit(240s)
-  world = levels.all[5].world()
+  world = monsoon.world()
   land = Survey(world)
-  var played = Visit(world, Shot { heading: 48, push: 80, height: 1400 })
+  var played = Visit(world, to_hugo_and_ines)
   var entries = List<Entry>(), selected: Int? = none, coming: Report? = none
 
   // Each cloud of the game, with its entry's number once it has one.
   var clouds = List<Int?>()
-  opening: List<Step> = [:send, :skip_ahead, :aim(Shot { heading: 90, push: 50, height: 1200 })]
+  opening: List<Step> = [:send, :skip_ahead, :aim(straight)]
   closing: List<Step> = [:send, :skip_ahead]
   for step in opening + steps + closing {
     match step {

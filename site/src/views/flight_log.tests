@@ -1,13 +1,12 @@
 import test_tabs { BrowserTab, css, wait }
 import ../player { entry_names, message, open_game, open_level, play, readings }
 import ../rules/cloud { Shot }
+import ../samples {
+  crosswind, first_rain, monsoon, straight, three_passes, to_alma, to_hugo_and_ines, to_juana,
+  too_high,
+}
 
 with test_tabs
-
-const straight = Shot { heading: 90, push: 50, height: 1200 }
-const too_high = Shot { heading: 90, push: 50, height: 2400 }
-const to_juana = Shot { heading: 106, push: 40, height: 1500 }
-const to_the_others = Shot { heading: 48, push: 80, height: 1400 }
 
 // All that an entry says, where the top one is at place 1.
 fn entry_at(tab: BrowserTab, place: Int) -> Text {
@@ -40,7 +39,7 @@ test "each cloud gets an entry for its own water, which a later cloud doesn't ch
 test "an entry says how far over or short each cactus was" {
   set_time_limit(120s)
   tab = open_game()
-  open_level(tab, 4)
+  open_level(tab, crosswind)
   play(tab, Shot { heading: 120, push: 100, height: 1400 })
   expect tab.texts(css(".share.cactus-1 > *")) == ["Elio", "299 on slopes", "drank 229", "9 over"]
   expect tab.texts(css(".share.cactus-0 > :last-child")) == ["140 short"]
@@ -69,7 +68,7 @@ test "a cloud that never rained says so, and keeps its entry when it's taken bac
 test "a miss that did rain on the slopes says that dry ground took it" {
   set_time_limit(120s)
   tab = open_game()
-  open_level(tab, 2)
+  open_level(tab, three_passes)
   play(tab, straight)
   reason = "No water reached a cactus. 991 units landed on no cactus's slopes."
     + " Dry ground took the 9 that landed on Beto's slopes."
@@ -101,14 +100,14 @@ test "a cloud gets no entry until its water stops, and then only on its own leve
 
   tab.click("Send the cloud")
   wait(1s)
-  open_level(tab, 2)
+  open_level(tab, three_passes)
   wait(10s)
   expect entry_names(tab).is_empty()
-  open_level(tab, 1)
+  open_level(tab, first_rain)
   expect entry_names(tab).is_empty()
   wait(10s)
   expect entry_names(tab) == ["Entry 1"] and tab.has_text(css(".entry"), "drank 227")
-  open_level(tab, 2)
+  open_level(tab, three_passes)
   expect entry_names(tab).is_empty()
 }
 
@@ -116,8 +115,8 @@ test "a full log keeps the present game's entry, and leaves the map and the cont
   set_time_limit(400s)
   tab = open_game()
   tab.resize(1280, 800)
-  open_level(tab, 6)
-  play(tab, to_the_others)
+  open_level(tab, monsoon)
+  play(tab, to_hugo_and_ines)
   player.aim(tab, too_high)
   for _ in 0..25 {
     for key in ["s", "f", "z"] { tab.press(key) }
@@ -142,16 +141,16 @@ test "a full log keeps the present game's entry, and leaves the map and the cont
 test "a level's log outlasts its win, but not a reload" {
   set_time_limit(120s)
   tab = open_game()
-  play(tab, Shot { heading: 64, push: 30, height: 1500 })
+  play(tab, to_alma)
   expect tab.texts(css(".which")) == ["Cloud 1 of this game"]
-  open_level(tab, 2)
-  open_level(tab, 1)
+  open_level(tab, three_passes)
+  open_level(tab, first_rain)
   expect tab.is_visible("3 of 3 left") and readings(tab) == ["90°", "50%", "1,200 m"]
   expect tab.texts(css(".which")) == ["Cloud 1, no longer in the game"]
   expect tab.has_text(css(".gone"), "drank 368")
 
   tab.reload()
-  open_level(tab, 1)
+  open_level(tab, first_rain)
   expect entry_names(tab).is_empty()
   expect tab.texts(css("[role=tab]:first-child .earned")) == ["★★★"]
 }
@@ -179,9 +178,9 @@ test "one entry is selected, by pointer or keyboard, and that changes nothing el
   tab.press("down")
   expect selected(tab) == ["Entry 1"] and (stakes(tab), readings(tab), message(tab)) == before
 
-  open_level(tab, 2)
+  open_level(tab, three_passes)
   play(tab, too_high)
-  open_level(tab, 1)
+  open_level(tab, first_rain)
   expect selected(tab) == ["Entry 1"]
 
   // The game's keys still work from the log.
@@ -192,10 +191,10 @@ test "one entry is selected, by pointer or keyboard, and that changes nothing el
 test "an entry's aim can be used again, and then does better on damp ground" {
   set_time_limit(240s)
   tab = open_game()
-  open_level(tab, 6)
+  open_level(tab, monsoon)
   play(tab, to_juana)
   tab.click("Take back")
-  play(tab, to_the_others)
+  play(tab, to_hugo_and_ines)
   first = "Entry 1 | 106° / 40% / 1,500 m | Cloud 1, no longer in the game"
     + " | Hugo | 0 on slopes | drank 0 | 200 short | Inés | 0 on slopes | drank 0 | 250 short"
     + " | Juana | 548 on slopes | drank 478 | flowering | 133 soaked in, 389 ran off, 0 carried off"
@@ -236,8 +235,8 @@ test "the keys bring a whole entry into view, and each level's entries keep thei
   tab = open_game()
   tab.resize(1280, 800)
   play(tab, straight)
-  open_level(tab, 6)
-  player.aim(tab, to_the_others)
+  open_level(tab, monsoon)
+  player.aim(tab, to_hugo_and_ines)
   for _ in 0..3 {
     for key in ["s", "f", "z"] { tab.press(key) }
   }
@@ -250,6 +249,6 @@ test "the keys bring a whole entry into view, and each level's entries keep thei
     expect entry.y >= list.y - 1.0 and entry.y + entry.height <= list.y + list.height + 1.0
   }
 
-  open_level(tab, 1)
+  open_level(tab, first_rain)
   expect tab.texts(css(".share > *")) == ["Alma", "294 on slopes", "drank 227", "73 short"]
 }

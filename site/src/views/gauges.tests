@@ -1,19 +1,16 @@
 import test_tabs { BrowserTab, css, wait }
-import ../levels
+import ../levels { Level }
 import ../picture/camera
 import ../player { open_game, play, weather_at }
-import ../rules/cloud { Shot }
 import ../rules/grid { xy }
+import ../samples { downpour, farthest, first_rain, monsoon, straight, to_hugo_and_ines, to_juana }
 
 with test_tabs
 
-const straight = Shot { heading: 90, push: 50, height: 1200 }
-const downpour = Shot { heading: 58, push: 20, height: 1500 }
-
 // Looks for the yellow heart of the flower on top of a cactus's trunk.
-fn has_flower(tab: BrowserTab, level: Int = 0, index: Int = 0) -> Bool {
-  world = levels.all[level].world()
-  cell = world.cactuses[index].cell
+fn has_flower(tab: BrowserTab, level: Level, name: Str) -> Bool {
+  world = level.world()
+  cell = world.cactuses.first_where(cactus => cactus.name == name)?.cell else panic("no such name")
   top = camera.ground_point(world.terrain.value, cell)
     - xy(0.0, 64.0 * 1.2 * camera.scale(cell.center()))
   wait(2s)
@@ -29,7 +26,7 @@ test "a cactus waits, swells and then flowers" {
   expect gauge(tab) == ["waiting", "0 of 300–600"]
   play(tab, straight)
   expect gauge(tab) == ["needs 73 more", "227 of 300–600"]
-  expect not has_flower(tab)
+  expect not has_flower(tab, first_rain, "Alma")
 
   (track, window) = (tab.bounding_box(css(".track")), tab.bounding_box(css(".window")))
   expect tab.bounding_box(css(".fill")).width.is_near(track.width * 227.0 / 750.0, 1.0)
@@ -38,7 +35,7 @@ test "a cactus waits, swells and then flowers" {
 
   play(tab, straight)
   expect gauge(tab)[0] == "flowering"
-  expect has_flower(tab)
+  expect has_flower(tab, first_rain, "Alma")
 }
 
 test "a flooded cactus has no flowers" {
@@ -47,21 +44,21 @@ test "a flooded cactus has no flowers" {
   play(tab, straight)
   play(tab, downpour)
   expect gauge(tab)[0] == "flooded"
-  expect not has_flower(tab)
+  expect not has_flower(tab, first_rain, "Alma")
 }
 
 test "each cactus has its own gauge, flowers and report" {
   set_time_limit(120s)
   tab = open_game()
-  player.open_level(tab, 6)
-  play(tab, levels.all[5].solution[0])
+  player.open_level(tab, monsoon)
+  play(tab, to_hugo_and_ines)
   expect gauge(tab)
     == ["flowering", "289 of 200–320", "flowering", "335 of 250–380", "waiting", "0 of 440–560"]
   expect player.message(tab) == "Hugo drank 289 and Inés drank 335 from that cloud."
-  expect has_flower(tab, level: 5, index: 1) and not has_flower(tab, level: 5, index: 2)
+  expect has_flower(tab, monsoon, "Inés") and not has_flower(tab, monsoon, "Juana")
 
-  play(tab, Shot { heading: 150, push: 100, height: 2400 })
+  play(tab, farthest)
   expect player.message(tab).starts_with("No water reached a cactus.")
-  play(tab, levels.all[5].solution[1])
-  expect has_flower(tab, level: 5, index: 2)
+  play(tab, to_juana)
+  expect has_flower(tab, monsoon, "Juana")
 }

@@ -1,12 +1,13 @@
 import test_tabs { css }
 import ../player { message, open_game, open_level }
+import ../samples { crosswind }
 
 with test_tabs
 
 test "the solution wins, even after a wasted cloud" {
   set_time_limit(120s)
   tab = open_game()
-  open_level(tab, 4)
+  open_level(tab, crosswind)
   expect tab.is_visible("Win with 2 for three stars")
   tab.click("Send the cloud")
   for button in ["Start over with this aim", "Aim cloud 2"] {

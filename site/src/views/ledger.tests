@@ -1,8 +1,7 @@
 import test_tabs { BrowserTab, css, wait }
-import ../levels
 import ../player { aim, open_game, play }
-import ../rules/cloud { Shot }
 import ../rules/game { Game }
+import ../samples { farthest, first_rain, straight }
 
 with test_tabs
 
@@ -13,7 +12,7 @@ fn figures(tab: BrowserTab) -> List<Int> {
 test "a cloud that's pushed off the map takes all its water with it" {
   tab = open_game()
   expect figures(tab) == [0, 0, 0, 0, 0] and tab.is_visible("0 sent")
-  aim(tab, Shot { heading: 150, push: 100, height: 2400 })
+  aim(tab, farthest)
   tab.click("Send the cloud")
   expect figures(tab) == [1000, 0, 0, 0, 0]
   tab.click("Skip ahead")
@@ -25,8 +24,8 @@ test "a cloud that's pushed off the map takes all its water with it" {
 
 test "the figures follow the water all through a flight, and always add up" {
   set_time_limit(120s)
-  shot = Shot { heading: 90, push: 50, height: 1200 }
-  var twin = Game(levels.all[0].world())
+  shot = straight
+  var twin = Game(first_rain.world())
   twin.send(shot)
   tab = open_game()
   aim(tab, shot)

@@ -1,7 +1,7 @@
 import test_tabs { BrowserTab, css, wait }
-import ../levels
 import ../player { open_game, readings, weather_at }
 import ../rules/cloud { Shot }
+import ../samples { first_rain, straight }
 
 with test_tabs
 
@@ -44,7 +44,7 @@ test "the gold dots lie under the coming flight, and end at the third ridge" {
   shot = Shot { heading: 110, push: 60, height: 2400 }
   player.aim(tab, shot)
   wait(500ms)
-  world = levels.all[0].world()
+  world = first_rain.world()
   route = world.forecast(shot, 100.0)
   for i in [10, 30, 50, 70] {
     color = weather_at(tab, camera.surface_point(world.terrain.value, route[i].position))
@@ -54,11 +54,11 @@ test "the gold dots lie under the coming flight, and end at the third ridge" {
 
 test "a flight leaves a white track, which is blue where it rained" {
   tab = open_game()
-  shot = Shot { heading: 90, push: 50, height: 1200 }
+  shot = straight
   player.play(tab, shot)
   tab.type("Heading", "150")
   wait(500ms)
-  world = levels.all[0].world()
+  world = first_rain.world()
   route = world.forecast(shot, 100.0)
   for (i, red) in [(4, 255), (20, 85), (40, 85)] {
     expect weather_at(tab, camera.surface_point(world.terrain.value, route[i].position)).r == red
@@ -74,7 +74,7 @@ test "the map shows the selected entry's track to its end, and no other" {
     tab.click("Take back")
   }
 
-  world = levels.all[0].world()
+  world = first_rain.world()
   ends = shots.map(shot => {
     route = world.forecast(shot, 120.0)
     camera.surface_point(world.terrain.value, route[route.size - 3].position)

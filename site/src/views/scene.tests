@@ -1,9 +1,9 @@
 import test_tabs { css, wait }
-import ../levels
 import ../player { aim, open_game, weather_at }
 import ../rules/cloud { Shot }
 import ../rules/game { Game }
 import ../rules/grid { Cell, xy }
+import ../samples { first_rain, to_alma }
 
 with test_tabs
 
@@ -21,13 +21,13 @@ test "the cloud waits at the height that's set, and then flies where the rules t
 
   tab.click("Send the cloud")
   wait(1250ms)
-  later = levels.all[0].world().forecast(shot, 70.0)[23]
+  later = first_rain.world().forecast(shot, 70.0)[23]
   expect weather_at(tab, start).a < 200
   expect weather_at(tab, camera.project(later.position, later.altitude) + to_middle).a == 255
 }
 
 test "a wash turns blue while water runs down it, and is left a dark brown that the key explains" {
-  var game = Game(levels.all[0].world())
+  var game = Game(first_rain.world())
   game.send(shot)
   for _ in 0..80 { _ = game.tick() }
   busiest = game.ground.drops.max_by(drop => game.ground.drops.count(other => other == drop))
@@ -49,13 +49,13 @@ test "a wash turns blue while water runs down it, and is left a dark brown that 
 }
 
 test "wildflowers cover the sand after a win, and go if it's taken back" {
-  terrain = levels.all[0].landform.build()
+  terrain = first_rain.landform.build()
   spots = List.filled_by(
     9,
     i => camera.ground_point(terrain, Cell { column: 97 + i, row: 50 }) - xy(0.0, 6.0),
   )
   tab = open_game()
-  player.play(tab, levels.all[0].solution[0])
+  player.play(tab, to_alma)
   wait(3s)
   expect spots.any(spot => weather_at(tab, spot).a == 255)
   tab.click("Take back")

@@ -1,9 +1,9 @@
 import test_tabs { BrowserTab, css, wait }
-import ../levels
 import ../picture/survey { Survey }
 import ../player { aim, open_game }
 import ../rules/cloud { Shot }
 import ../rules/grid { Vector, xy }
+import ../samples { first_rain, monsoon, straight, to_hugo_and_ines, to_juana, too_high }
 
 with test_tabs
 
@@ -18,11 +18,11 @@ fn corners(tab: BrowserTab, selector: Str) -> List<Vector> {
 
 test "a high cloud glides dry over the ground that's under its track" {
   tab = open_game()
-  aim(tab, Shot { heading: 90, push: 50, height: 2400 })
+  aim(tab, too_high)
   for tick, corner in corners(tab, ".current .flight") { expect corner.y == F64(2396 - 4 * tick) }
   expect tab.count(css(".rain")) == 0 and tab.is_visible("Forecast ends with 1,000 aboard")
 
-  terrain = levels.all[0].world().terrain
+  terrain = first_rain.world().terrain
   ground = corners(tab, ".current .ground")
   expect ground.size > 50
   for corner in ground[1..ground.size - 1] {
@@ -54,7 +54,7 @@ test "the selected entry's whole flight and rain show beside the forecast, even 
   expect 69.0 < forecast[forecast.size - 1].x <= 70.0
   for i, shot in shots {
     tab.click("Entry {i + 1}")
-    flown = levels.all[0].world().forecast(shot, 120.0)
+    flown = first_rain.world().forecast(shot, 120.0)
     drawn = corners(tab, ".remembered .flight")
     expect drawn.map(corner => corner.y) == flown.map(waypoint => F64(waypoint.altitude))
     expect drawn[0].x < 7.0 and drawn[drawn.size - 1].x > 118.0
@@ -87,10 +87,10 @@ fn color_at_column(tab: BrowserTab, group: Str, column: F64) -> Int? {
 test "the ground has the color of the cactus that it drains to" {
   set_time_limit(240s)
   tab = open_game()
-  player.open_level(tab, 6)
-  shot = Shot { heading: 48, push: 80, height: 1400 }
+  player.open_level(tab, monsoon)
+  shot = to_hugo_and_ines
   player.play(tab, shot)
-  world = levels.all[5].world()
+  world = monsoon.world()
   (land, flown) = (Survey(world), world.forecast(shot, 120.0))
   var seen = Set<Int?>()
   for i in 0..flown.size by 3 {
@@ -106,7 +106,7 @@ test "the ground has the color of the cactus that it drains to" {
 test "no flight can cross a label" {
   set_time_limit(120s)
   tab = open_game()
-  player.play(tab, Shot { heading: 90, push: 50, height: 1200 })
+  player.play(tab, straight)
   for (width, height) in [(1280, 800), (900, 625), (390, 800)] {
     tab.resize(width, height)
     plot = tab.bounding_box(css(".current svg"))
@@ -123,9 +123,9 @@ test "no flight can cross a label" {
 test "an entry and the forecast have separate plots, which say whose they are" {
   set_time_limit(120s)
   tab = open_game()
-  player.open_level(tab, 6)
+  player.open_level(tab, monsoon)
   expect tab.texts(css(".whose")) == ["Forecast"]
-  player.play(tab, Shot { heading: 48, push: 80, height: 1400 })
+  player.play(tab, to_hugo_and_ines)
   tab.type("Heading", "100")
   expect tab.texts(css(".remembered .whose, .forecast .whose")) == ["Entry 1", "Forecast"]
   for (width, height) in [(1280, 800), (1366, 625), (390, 800)] {
@@ -143,7 +143,7 @@ test "an entry and the forecast have separate plots, which say whose they are" {
   label = tab.bounding_box(css(".current .whose"))
   expect label.y + label.height < tab.bounding_box(css(".current .flight")).y
 
-  player.aim(tab, Shot { heading: 106, push: 40, height: 1500 })
+  player.aim(tab, to_juana)
   tab.click("Send the cloud")
   expect tab.texts(css(".whose")) == ["This cloud"]
   tab.click("Skip ahead")
