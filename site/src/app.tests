@@ -1,5 +1,8 @@
-import test_tabs { BrowserTab, css, open_blank_tab, open_tab, wait }
-import ./player
+import test_tabs { BrowserTab, css, open_tab, wait }
+import ./player {
+  add_entries, aim, message, open_game, open_level, open_touch_screen, play, play_by_keys, readings,
+  totals,
+}
 import ./rules/cloud { Shot }
 import ./samples { monsoon, the_divide, to_hugo_and_ines, to_juana }
 
@@ -26,24 +29,21 @@ test "the sand that drains to a cactus is pinker than the sand that doesn't" {
 
 test "the vanes show how the wind turns" {
   set_time_limit(120s)
-  tab = player.open_game()
-  player.open_level(tab, monsoon)
+  tab = open_game()
+  open_level(tab, monsoon)
   expect tab.texts(css(".vane")) == ["Wind at sea 58°", "Inland 127°"]
 }
 
 test "a phone shows the map and the button together, and a finger can aim" {
   set_time_limit(120s)
-  tab = open_blank_tab()
-  tab.add_touch_screen()
-  tab.resize(375, 780)
-  tab.visit("/")
+  tab = open_touch_screen(375, 780)
   button = tab.bounding_box("Send the cloud")
   expect button.y + button.height <= 780.0 and not tab.overflows_horizontally(css("html"))
 
   tab.finger_down(css(".map"), 100.0, 100.0)
   tab.finger_move(css(".map"), 60.0, 205.0)
   tab.finger_up()
-  expect player.readings(tab) == ["150°", "100%", "1,200 m"]
+  expect readings(tab) == ["150°", "100%", "1,200 m"]
 
   tab.tap("Send the cloud")
   expect tab.bounding_box("Send the cloud").y.is_near(button.y, 1.5)
@@ -51,10 +51,10 @@ test "a phone shows the map and the button together, and a finger can aim" {
 
 test "another level has its own land, with a green catchment where the first had a pink one" {
   set_time_limit(120s)
-  tab = player.open_game()
+  tab = open_game()
   map = tab.bounding_box(css(".land"))
   first = tab.color_at(css(".land"), map.width * 0.68, map.height * 0.8)
-  player.open_level(tab, monsoon)
+  open_level(tab, monsoon)
   last = tab.color_at(css(".land"), map.width * 0.68, map.height * 0.8)
   expect first.r > first.g and last.g > last.r
 }
@@ -70,14 +70,12 @@ fn cloud_top(tab: BrowserTab) -> F64 {
 
 test "neither the advice nor a miss overlaps the highest cloud" {
   set_time_limit(240s)
-  tab = player.open_game()
-  player.open_level(tab, the_divide)
+  tab = open_game()
+  open_level(tab, the_divide)
   for has_missed in [false, true] {
-    if has_missed {
-      player.play(tab, Shot { heading: 90, push: 50, height: 800 })
-    }
+    if has_missed { play(tab, Shot { heading: 90, push: 50, height: 800 }) }
 
-    expect player.message(tab).contains("Dry ground took") == has_missed
+    expect message(tab).contains("Dry ground took") == has_missed
     tab.type("Height", "2400")
     for (width, height) in [(1366, 625), (1280, 625), (1280, 800), (390, 800)] {
       tab.resize(width, height)
@@ -94,13 +92,9 @@ fn is_in_view(tab: BrowserTab, selector: Str) -> Bool {
 }
 
 fn open_monsoon_on_phone() -> BrowserTab {
-  tab = open_blank_tab()
-  tab.add_touch_screen()
-  tab.resize(390, 800)
-  tab.visit("/")
-  tab.set_frame_rate(4)
-  player.open_level(tab, monsoon)
-  player.aim(tab, to_hugo_and_ines)
+  tab = open_touch_screen(390, 800)
+  open_level(tab, monsoon)
+  aim(tab, to_hugo_and_ines)
   tab
 }
 
@@ -110,7 +104,7 @@ test "a phone shows the cactuses' totals and the map while a cloud flies" {
   tab.tap("Send the cloud")
   wait(6s)
   expect tab.is_enabled("Skip ahead") and tab.texts(css(".total b")) != ["0", "0", "0"]
-  expect tab.texts(css(".total b")) == tab.texts(css(".amount b"))
+  expect tab.texts(css(".total b")) == totals(tab)
   for part in [".map", ".total:first-child", ".total:last-child", ".others"] {
     expect is_in_view(tab, part)
   }
@@ -125,7 +119,7 @@ test "on a phone the map stays in view while the log is used" {
   tab = open_monsoon_on_phone()
   for heading in [48, 60, 70, 80, 90] {
     tab.type("Heading", "{heading}")
-    for key in ["s", "f", "z"] { tab.press(key) }
+    add_entries(tab, 1)
   }
 
   tab.tap("Entry 1")
@@ -144,9 +138,9 @@ test "on a phone the map stays in view while the log is used" {
   }
 
   // A win shows, however far down the page has been scrolled.
-  for key in ["s", "f"] { tab.press(key) }
-  player.aim(tab, to_juana)
+  play_by_keys(tab)
+  aim(tab, to_juana)
   tab.focus("Entry 1")
-  for key in ["s", "f"] { tab.press(key) }
+  play_by_keys(tab)
   expect is_in_view(tab, ".reward button")
 }

@@ -1,6 +1,8 @@
 // A double click or tap on a button that's gone by the second half.
 import test_tabs { BrowserTab, css, wait }
-import ./player { open_level, readings }
+import ./player {
+  add_entries, aim, message, open_game, open_level, open_touch_screen, play, readings,
+}
 import ./rules/cloud { Shot }
 import ./rules/grid { Vector, xy }
 import ./samples { crosswind, to_alma }
@@ -10,7 +12,7 @@ with test_tabs
 type Pointer = mouse | finger
 
 fn open_with(pointer: Pointer) -> BrowserTab {
-  if pointer == :mouse { player.open_game() } else { player.open_touch_screen(390, 800) }
+  if pointer == :mouse { open_game() } else { open_touch_screen(390, 800) }
 }
 
 fn middle(tab: BrowserTab, target: Str) -> Vector {
@@ -56,7 +58,7 @@ test "a double press in Solution sets the aim that it gives" {
   press_twice(tab, pointer, middle(tab, "Start over with this aim"))
   expect readings(tab) == ["64°", "30%", "1,500 m"]
   for button in ["Send the cloud", "Skip ahead"] { tab.click(button) }
-  expect player.message(tab) == "The desert is in flower, with 1 cloud."
+  expect message(tab) == "The desert is in flower, with 1 cloud."
 
   open_level(tab, crosswind)
   open_solution(tab)
@@ -66,7 +68,7 @@ test "a double press in Solution sets the aim that it gives" {
 
 test "a double click on Close leaves the aim, and a click there a second later sets it" {
   set_time_limit(120s)
-  tab = player.open_game()
+  tab = open_game()
   open_solution(tab)
   spot = middle(tab, "Close")
   tab.double_click("Close")
@@ -94,7 +96,7 @@ fn reveal_button(tab: BrowserTab, button: Str) -> Vector {
 // Opens a dialog with the page scrolled so that something is beneath one of its buttons. Returns a
 // point that's on both.
 fn line_up(tab: BrowserTab, opener: Str, button: Str, beneath: Str) -> Vector {
-  player.aim(tab, Shot { heading: 30, push: 10, height: 400 })
+  aim(tab, Shot { heading: 30, push: 10, height: 400 })
   tab.focus(opener)
   point = reveal_button(tab, button)
   tab.press("escape")
@@ -117,10 +119,7 @@ test "a double press on any dialog's button is a single one, whatever lies benea
   tab = open_with(pointer)
   tab.resize(640, 480)
   open_level(tab, crosswind)
-  for _ in 0..3 {
-    for key in ["s", "f", "z"] { tab.press(key) }
-  }
-
+  add_entries(tab, 3)
   for (opener, button) in dialog_buttons {
     press_at(tab, pointer, line_up(tab, opener, button, css(".map")))
     single = outcome(tab, opener)
@@ -136,7 +135,7 @@ test "a double press on Next landscape, or outside a dialog, leaves the aim alon
   set_time_limit(240s)
   pointer = each(Pointer.mouse, Pointer.finger)
   tab = open_with(pointer)
-  player.play(tab, to_alma)
+  play(tab, to_alma)
   wait(1s)
   (button, map) = (tab.bounding_box("Next landscape"), tab.bounding_box(css(".map")))
   spot = xy(button.x + button.width / 2.0, button.y + button.height - 4.0)

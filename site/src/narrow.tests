@@ -1,7 +1,7 @@
 // The page has to fit any screen from 320 px wide.
 import test_tabs { BrowserTab, css, wait }
 import ./levels
-import ./player { open_level, play, readings }
+import ./player { aim, open_game, open_level, open_touch_screen, play, readings }
 import ./rules/cloud { Shot }
 import ./samples { farthest, monsoon }
 
@@ -22,7 +22,7 @@ fn has_one_line_readings(tab: BrowserTab) -> Bool {
 test "a narrow phone shows all six tabs, both winds and the height on one line" {
   set_time_limit(120s)
   width = each(320, 360, 390)
-  tab = player.open_touch_screen(width, 800)
+  tab = open_touch_screen(width, 800)
   open_level(tab, monsoon)
   play(tab, farthest)
   expect not tab.overflows_horizontally(css("html, [role=tablist]"))
@@ -46,12 +46,12 @@ fn expect_to_fit(tab: BrowserTab) {
 
 test "nothing is wider than the screen, on any level or in any dialog" {
   set_time_limit(600s)
-  tab = if each(true, false) { player.open_touch_screen(320, 800) } else { player.open_game() }
+  tab = if each(true, false) { open_touch_screen(320, 800) } else { open_game() }
   for level in levels.all {
     // This leaves the longest readings, and every mark in the map's key.
     open_level(tab, level)
     play(tab, Shot { heading: 90, push: 50, height: 800 })
-    player.aim(tab, farthest)
+    aim(tab, farthest)
     expect_to_fit(tab)
 
     tab.click("Start over")

@@ -1,6 +1,6 @@
 // What two fingers on the map do to the aim. The scripts in test/ check what they do to the zoom.
 import test_tabs { BrowserTab, css }
-import ./player { readings }
+import ./player { aim, open_touch_screen, readings }
 import ./rules/grid { Vector, xy }
 import ./samples { to_hugo_and_ines }
 
@@ -21,8 +21,8 @@ fn slide(tab: BrowserTab, finger: Int, offset: Vector) {
 // The shortest slide is too short for the browser to zoom.
 test "a pinch leaves the aim as it was, whichever finger moves, however far, and however it ends" {
   set_time_limit(300s)
-  tab = player.open_touch_screen(390, 800)
-  player.aim(tab, to_hugo_and_ines)
+  tab = open_touch_screen(390, 800)
+  aim(tab, to_hugo_and_ines)
   tremor = each(0.0, 4.0)
   for moving in [1, 2] {
     for offset in [xy(10.0, 0.0), xy(-90.0, 0.0), xy(60.0, 60.0)] {

@@ -4,16 +4,6 @@ import ./samples { crosswind, downpour, first_rain, monsoon, straight, to_alma, 
 
 with test_tabs
 
-fn first_level_stars(tab: BrowserTab) -> Text {
-  tab.texts(css("[role=tab]:first-child .earned")).join("")
-}
-
-fn all_stars(tab: BrowserTab) -> List<Int> {
-  [1, 2, 3, 4, 5, 6].map(
-    number => Int(tab.texts(css("[role=tab]:nth-child({number}) .earned")).join("").char_count())
-  )
-}
-
 test "the whole game can be played through" {
   set_time_limit(240s)
   tab = open_game()
@@ -33,7 +23,7 @@ test "only the best result is kept, and a reload goes on from the first unfinish
   tab = open_game()
   for _ in 0..2 { play(tab, straight) }
   expect message(tab) == "The desert is in flower, with 2 clouds."
-  expect first_level_stars(tab) == "★★"
+  expect player.stars(tab, first_rain) == "★★"
 
   tab.click("Start over")
   play(tab, to_alma)
@@ -42,7 +32,7 @@ test "only the best result is kept, and a reload goes on from the first unfinish
   expect tab.texts(css(".banner .earned")) == ["★★"]
 
   tab.reload()
-  expect first_level_stars(tab) == "★★★" and tab.texts(css(".banner h2")) == ["Three Passes"]
+  expect player.stars(tab, first_rain) == "★★★" and tab.texts(css(".banner h2")) == ["Three Passes"]
 }
 
 test "leaving in the middle of a winning flight earns nothing, and starts the other level afresh" {
@@ -58,7 +48,7 @@ test "leaving in the middle of a winning flight earns nothing, and starts the ot
   wait(2s)
   expect tab.is_visible("0 sent") and tab.is_visible("4 of 4 left") and tab.is_disabled("Take back")
   expect readings(tab) == ["90°", "50%", "1,200 m"] and tab.count(css(".remembered .flight")) == 0
-  expect tab.texts(css(".tag")) == ["Dalia", "Elio"] and first_level_stars(tab) == ""
+  expect tab.texts(css(".tag")) == ["Dalia", "Elio"] and player.stars(tab, first_rain) == ""
 }
 
 test "winning the last level first leads back to the ones that were skipped" {
@@ -76,7 +66,8 @@ test "a save that can't be read doesn't stop the game" {
   tab.store(:local, "results", "not a record")
   tab.reload()
   play(tab, to_alma)
-  expect first_level_stars(tab) == "★★★" and tab.stored(:local, "results.unread") == "not a record"
+  expect player.stars(tab, first_rain) == "★★★"
+    and tab.stored(:local, "results.unread") == "not a record"
 
   // Only a win saves over such text.
   tab.store(:local, "results", "from a newer page")
@@ -88,7 +79,7 @@ test "a flood earns no stars, though the cactus flowered on the way" {
   tab = open_game()
   play(tab, straight)
   play(tab, downpour)
-  expect tab.is_visible("flooded") and first_level_stars(tab) == ""
+  expect tab.is_visible("flooded") and player.stars(tab, first_rain) == ""
 }
 
 test "a win that's watched to its end is saved, and taking it back keeps the stars" {
@@ -97,11 +88,11 @@ test "a win that's watched to its end is saved, and taking it back keeps the sta
   player.aim(tab, to_alma)
   tab.click("Send the cloud")
   expect becomes_true(30s, () => tab.is_visible("flowering"))
-  expect first_level_stars(tab) == ""
+  expect player.stars(tab, first_rain) == ""
   expect becomes_true(30s, () => tab.is_visible("Next landscape"))
   tab.click("Take back")
   tab.reload()
-  expect first_level_stars(tab) == "★★★"
+  expect player.stars(tab, first_rain) == "★★★"
 }
 
 test "two tabs that play at once keep the best of both" {
@@ -114,7 +105,9 @@ test "two tabs that play at once keep the best of both" {
   play(ann, to_beto)
   bo.click("Skip ahead")
   expect bo.texts(css(".banner .earned")) == ["★★"]
-  for tab in [ann, bo] { expect all_stars(tab) == [3, 3, 0, 0, 0, 0] }
+  for tab in [ann, bo] {
+    expect levels.all.map(level => player.stars(tab, level)) == ["★★★", "★★★", "", "", "", ""]
+  }
 }
 
 // Results are saved under the levels' titles, so renaming a level would lose everyone's stars for
@@ -130,7 +123,7 @@ test "results that an earlier visit saved still show their stars" {
   tab = open_game()
   tab.store(:local, "results", saved)
   tab.reload()
-  expect all_stars(tab) == [1, 2, 3, 3, 2, 1]
+  expect levels.all.map(level => player.stars(tab, level)) == ["★", "★★", "★★★", "★★★", "★★", "★"]
 
   // Their shapes are enough to count them by, without their colors.
   expect tab.texts(css(".stars")) == ["★☆☆", "★★☆", "★★★", "★★★", "★★☆", "★☆☆"]
@@ -144,7 +137,7 @@ test "a win still counts for this visit when the browser can't save it" {
   expect tab.texts(css(".banner .earned")) == ["★★★"] and tab.stored(:local, "results") is none
   tab.click("Next landscape")
   expect tab.texts(css(".banner h2")) == ["Three Passes"]
-  expect first_level_stars(tab) == "★★★"
+  expect player.stars(tab, first_rain) == "★★★"
 }
 
 // The other tab read the results just before this one's win, so it saves them without that.
@@ -154,7 +147,7 @@ test "a win outlasts another tab's save at the same moment" {
   play(tab, to_alma)
   tab.store(:local, "results", `{"fewest_clouds": {"Monsoon": 2}}`)
   tab.reload()
-  expect all_stars(tab) == [3, 0, 0, 0, 0, 3]
+  expect levels.all.map(level => player.stars(tab, level)) == ["★★★", "", "", "", "", "★★★"]
 }
 
 test "wins are saved again once there's room, even if another tab has saved meanwhile" {
@@ -167,7 +160,7 @@ test "wins are saved again once there's room, even if another tab has saved mean
   tab.click("Next landscape")
   play(tab, to_beto)
   tab.reload()
-  expect all_stars(tab) == [3, 3, 0, 0, 0, 3]
+  expect levels.all.map(level => player.stars(tab, level)) == ["★★★", "★★★", "", "", "", "★★★"]
 }
 
 // What can happen to the storage between two wins. A stale save leaves out this tab's results, and
@@ -191,7 +184,7 @@ test "whatever befalls the storage, no star leaves the screen, and the next win 
   play(tab, to_alma)
   tab.set_storage_full(false)
   upset(tab, kind)
-  expect first_level_stars(tab) == "★★★"
+  expect player.stars(tab, first_rain) == "★★★"
 
   // This win is worse than the first, so it can't stand in for it.
   tab.click("Start over")

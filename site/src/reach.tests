@@ -1,6 +1,6 @@
 // Getting to the controls with a thumb, which can't scroll from the map or from a slider.
 import test_tabs { BoundingBox, BrowserTab, css, wait }
-import ./player { readings }
+import ./player { entry_names, open_level, open_touch_screen, play, readings }
 import ./rules/grid { Vector, xy }
 import ./samples { monsoon, too_high }
 
@@ -87,7 +87,7 @@ fn Screen.reaches(self, control: Str, index: Int = 0, holders: [Str] = []) -> Bo
 test "a phone that's held sideways can be scrolled from the map to the controls" {
   set_time_limit(240s)
   (width, height) = each((844, 390), (667, 375), (740, 360), (895, 400))
-  tab = player.open_touch_screen(width, height)
+  tab = open_touch_screen(width, height)
   screen = Screen { tab, width: F64(width), height: F64(height) }
   screen.center_map()
   expect middle(screen.box(".map")).y.is_near(screen.height / 2.0, 1.0)
@@ -97,7 +97,7 @@ test "a phone that's held sideways can be scrolled from the map to the controls"
   tab.tap("Send the cloud")
   screen.center_map()
   wait(10s)
-  expect player.entry_names(tab) == ["Entry 1"]
+  expect entry_names(tab) == ["Entry 1"]
   expect screen.reaches("Take back") and screen.reaches(css("[role=tablist]"))
   expect readings(tab) == ["90°", "50%", "1,200 m"]
 
@@ -118,9 +118,9 @@ fn Screen.reaches_all(self, part: Str, holders: [Str] = []) -> Bool {
 // The sizes are those of phones and tablets, and each side of where the layout changes.
 test "on any screen, a thumb gets from the map to every control without changing the aim" {
   set_time_limit(600s)
-  tab = player.open_touch_screen(390, 800)
-  player.open_level(tab, monsoon)
-  for _ in 0..2 { player.play(tab, too_high) }
+  tab = open_touch_screen(390, 800)
+  open_level(tab, monsoon)
+  for _ in 0..2 { play(tab, too_high) }
 
   aimed = readings(tab)
   width = each(320, 456, 568, 895, 896, 1344)

@@ -1,10 +1,8 @@
 import test_tabs { BrowserTab, css, wait }
-import ./player { message, open_game, readings }
+import ./player { level_tab, message, open_game, play_by_keys, readings, tally }
 import ./samples { crosswind, downpour, farthest, first_rain, straight, three_passes }
 
 with test_tabs
-
-fn standing(tab: BrowserTab) -> List<Text> { tab.texts(css(".clouds-left, .amount b, .sent")) }
 
 test "taking back a flood restores the water and the aim from before it" {
   set_time_limit(120s)
@@ -17,10 +15,10 @@ test "taking back a flood restores the water and the aim from before it" {
   expect tab.is_disabled("Send the cloud")
 
   tab.click("Take back")
-  expect standing(tab) == ["2 of 3 left", "227", "1,000 sent"]
+  expect tally(tab) == "2 of 3 left, 1,000 sent: 227 drunk, 233 soaked in, 540 off the map"
   expect readings(tab) == ["58°", "20%", "1,500 m"]
   tab.click("Take back")
-  expect standing(tab) == ["3 of 3 left", "0", "0 sent"]
+  expect tally(tab) == "3 of 3 left, 0 sent: 0 drunk, 0 soaked in, 0 off the map"
   expect readings(tab) == ["90°", "50%", "1,200 m"]
 }
 
@@ -33,7 +31,8 @@ test "the clouds run out, and starting over brings them back" {
   player.play(tab, farthest)
   expect message(tab).starts_with("That was the last cloud.") and tab.is_disabled("Send the cloud")
   tab.click("Start over")
-  expect standing(tab) == ["3 of 3 left", "0", "0 sent"] and tab.is_disabled("Take back")
+  expect tally(tab) == "3 of 3 left, 0 sent: 0 drunk, 0 soaked in, 0 off the map"
+  expect tab.is_disabled("Take back")
 }
 
 test "a cloud that's taken back in the middle of a storm leaves no water behind" {
@@ -43,16 +42,17 @@ test "a cloud that's taken back in the middle of a storm leaves no water behind"
   wait(4s)
   tab.click("Take back")
   wait(2s)
-  expect standing(tab) == ["3 of 3 left", "0", "0 sent"]
+  expect tally(tab) == "3 of 3 left, 0 sent: 0 drunk, 0 soaked in, 0 off the map"
   player.play(tab, straight)
-  expect standing(tab) == ["2 of 3 left", "227", "1,000 sent"]
+  expect tally(tab) == "2 of 3 left, 1,000 sent: 227 drunk, 233 soaked in, 540 off the map"
 }
 
 test "a double click sends one cloud" {
   set_time_limit(120s)
   tab = open_game()
   tab.double_click("Send the cloud")
-  expect standing(tab) == ["2 of 3 left", "0", "1,000 sent"] and tab.is_disabled("Heading")
+  expect tally(tab) == "2 of 3 left, 1,000 sent: 0 drunk, 0 soaked in, 0 off the map"
+  expect tab.is_disabled("Heading")
 }
 
 test "flooding the second cactus loses the level, though the first is still dry" {
@@ -60,7 +60,7 @@ test "flooding the second cactus loses the level, though the first is still dry"
   tab = open_game()
   player.open_level(tab, crosswind)
   player.play(tab, Shot { heading: 120, push: 100, height: 1400 })
-  expect standing(tab) == ["3 of 4 left", "0", "229", "1,000 sent"]
+  expect tally(tab) == "3 of 4 left, 1,000 sent: 0 + 229 drunk, 267 soaked in, 504 off the map"
   expect message(tab) == "That was too much for Elio. Take the cloud back, or start over."
   expect tab.is_disabled("Send the cloud")
 }
@@ -85,7 +85,8 @@ test "a stray arrow key on the levels doesn't cost a level that's half played" {
   set_time_limit(120s)
   tab = open_game()
   player.open_level(tab, crosswind)
-  for key in ["s", "f", "right", "left"] { tab.press(key) }
+  play_by_keys(tab)
+  for key in ["right", "left"] { tab.press(key) }
   expect tab.is_visible("3 of 4 left") and tab.is_enabled("Take back")
 }
 
@@ -134,7 +135,7 @@ test "a level that was won starts afresh, and leaves the focus on the levels" {
   player.open_level(tab, first_rain)
   player.play(tab, straight)
   tab.click("Next landscape")
-  tab.press_in(css("[role=tab]:nth-child(2)"), "left")
-  expect standing(tab) == ["3 of 3 left", "0", "0 sent"]
-  expect tab.is_focused(css("[role=tab]:first-child"))
+  tab.press_in(level_tab(three_passes), "left")
+  expect tally(tab) == "3 of 3 left, 0 sent: 0 drunk, 0 soaked in, 0 off the map"
+  expect tab.is_focused(level_tab(first_rain))
 }

@@ -1,7 +1,9 @@
 // Taking a cloud back from the flight log, as a player does it.
-import test_tabs { BrowserTab, css, open_blank_tab, wait }
-import ./levels { Level }
-import ./player { message, open_game, open_level, play, readings }
+import test_tabs { BrowserTab, css, wait }
+import ./player {
+  after_playing, aim, message, open_game, open_touch_screen, play, readings, standings, stars,
+  take_back_button, tally, totals,
+}
 import ./rules/cloud { Shot }
 import ./samples {
   crosswind, first_rain, monsoon, straight, to_alma, to_dalia, to_elio, to_juana, too_high,
@@ -9,46 +11,28 @@ import ./samples {
 
 with test_tabs
 
-fn button(entry: Int) -> Text { "Take this cloud back, from entry {entry}" }
-
-// The clouds that are left, each cactus's total, and then the water soaked in and off the map.
-fn standing(tab: BrowserTab) -> List<Text> {
-  tab.texts(css(".clouds-left, .amount b")) + tab.texts(css(".ledger dd"))[3..]
-}
-
-fn stars(tab: BrowserTab, level: Int) -> Text {
-  tab.texts(css("[role=tab]:nth-child({level}) .earned")).join("")
-}
-
-fn after_playing(level: Level, shots: [Shot]) -> BrowserTab {
-  tab = open_game()
-  open_level(tab, level)
-  for shot in shots { play(tab, shot) }
-  tab
-}
-
 test "taking back a wasted cloud earns and saves another star" {
   set_time_limit(120s)
   tab = after_playing(first_rain, [too_high, to_alma])
-  expect stars(tab, 1) == "★★"
-  tab.click(button(1))
+  expect stars(tab, first_rain) == "★★"
+  tab.click(take_back_button(1))
   expect message(tab) == "The desert is in flower, with 1 cloud."
-  expect tab.texts(css(".reward .earned")) == ["★★★"] and stars(tab, 1) == "★★★"
-  expect standing(tab) == ["2 of 3 left", "368", "284", "348"] and tab.is_visible("1,000 sent")
+  expect tab.texts(css(".reward .earned")) == ["★★★"] and stars(tab, first_rain) == "★★★"
+  expect tally(tab) == "2 of 3 left, 1,000 sent: 368 drunk, 284 soaked in, 348 off the map"
   tab.reload()
-  expect stars(tab, 1) == "★★★"
+  expect stars(tab, first_rain) == "★★★"
 }
 
 test "the cloud's water goes, its entry stays, and the later cloud moves up" {
   set_time_limit(120s)
   tab = after_playing(monsoon, [to_juana, Shot { heading: 30, push: 40, height: 1600 }])
-  expect tab.texts(css(".amount b")) == ["0", "272", "478"] and tab.count(css(".moved")) == 0
-  tab.click(button(1))
-  expect standing(tab) == ["3 of 4 left", "0", "272", "0", "128", "600"]
+  expect totals(tab) == ["0", "272", "478"] and tab.count(css(".moved")) == 0
+  tab.click(take_back_button(1))
+  expect tally(tab) == "3 of 4 left, 1,000 sent: 0 + 272 + 0 drunk, 128 soaked in, 600 off the map"
   expect readings(tab) == ["106°", "40%", "1,500 m"]
   expect tab.texts(css(".which, .moved"))
     == ["Cloud 1 of this game", "Logged as cloud 2", "Cloud 1, no longer in the game"]
-  expect tab.is_visible(button(2)) and not tab.is_visible(button(1))
+  expect tab.is_visible(take_back_button(2)) and not tab.is_visible(take_back_button(1))
   expect tab.is_checked("Entry 2") and tab.count(css(".change")) == 0
 }
 
@@ -59,8 +43,8 @@ test "taking back an earlier cloud can undo a flood" {
     Shot { heading: 140, push: 100, height: 1200 },
   ])
   expect tab.texts(css(".gauge.flooded .amount b")) == ["246"]
-  tab.click(button(1))
-  expect standing(tab) == ["3 of 4 left", "0", "72", "96", "832"]
+  tab.click(take_back_button(1))
+  expect tally(tab) == "3 of 4 left, 1,000 sent: 0 + 72 drunk, 96 soaked in, 832 off the map"
   expect tab.is_enabled("Send the cloud")
 }
 
@@ -68,12 +52,12 @@ test "a level that's won no longer keeps its stars" {
   set_time_limit(120s)
   tab = after_playing(crosswind, [to_elio, to_dalia])
   expect tab.texts(css(".reward .earned")) == ["★★★"]
-  tab.click(button(1))
-  expect standing(tab) == ["3 of 4 left", "185", "0", "58", "757"]
+  tab.click(take_back_button(1))
+  expect tally(tab) == "3 of 4 left, 1,000 sent: 185 + 0 drunk, 58 soaked in, 757 off the map"
   expect tab.is_enabled("Send the cloud") and tab.count(css(".reward")) == 0
-  expect stars(tab, 4) == "★★★"
+  expect stars(tab, crosswind) == "★★★"
   tab.reload()
-  expect stars(tab, 4) == "★★★"
+  expect stars(tab, crosswind) == "★★★"
 }
 
 test "Take back then goes through the clouds that remain, from the latest" {
@@ -84,31 +68,31 @@ test "Take back then goes through the clouds that remain, from the latest" {
     Shot { heading: 30, push: 100, height: 2400 },
   ])
   expect tab.is_visible("0 of 3 left")
-  tab.click(button(2))
-  expect standing(tab) == ["1 of 3 left", "227", "233", "1,540"]
+  tab.click(take_back_button(2))
+  expect tally(tab) == "1 of 3 left, 2,000 sent: 227 drunk, 233 soaked in, 1,540 off the map"
   expect readings(tab) == ["90°", "50%", "2,400 m"]
   tab.click("Take back")
-  expect standing(tab) == ["2 of 3 left", "227", "233", "540"]
+  expect tally(tab) == "2 of 3 left, 1,000 sent: 227 drunk, 233 soaked in, 540 off the map"
   expect readings(tab) == ["30°", "100%", "2,400 m"]
   expect tab.texts(css(".gone .name")) == ["Entry 3", "Entry 2"]
   tab.click("Take back")
-  expect standing(tab) == ["3 of 3 left", "0", "0", "0"] and tab.is_visible("0 sent")
+  expect tally(tab) == "3 of 3 left, 0 sent: 0 drunk, 0 soaked in, 0 off the map"
 }
 
 test "the button waits for the water to stop, and on the latest cloud is just like Take back" {
   set_time_limit(120s)
   var screens = List<Text>()
   tab = open_game()
-  for control in [button(2), "Take back"] {
+  for control in [take_back_button(2), "Take back"] {
     tab.reload()
     play(tab, straight)
-    player.aim(tab, too_high)
+    aim(tab, too_high)
     tab.click("Send the cloud")
     wait(1s)
-    expect tab.is_disabled(button(1))
+    expect tab.is_disabled(take_back_button(1))
     tab.click("Skip ahead")
     tab.click(control)
-    expect standing(tab) == ["2 of 3 left", "227", "233", "540"]
+    expect tally(tab) == "2 of 3 left, 1,000 sent: 227 drunk, 233 soaked in, 540 off the map"
     screens.push(tab.screen())
   }
 
@@ -118,11 +102,12 @@ test "the button waits for the water to stop, and on the latest cloud is just li
 test "a flood can turn into a win, and Start over then takes the clouds that remain" {
   set_time_limit(120s)
   tab = after_playing(first_rain, [straight, to_alma])
-  expect tab.count(css(".gauge.flooded")) == 1 and stars(tab, 1) == ""
-  tab.click(button(1))
-  expect standing(tab) == ["2 of 3 left", "368", "284", "348"] and stars(tab, 1) == "★★★"
+  expect tab.count(css(".gauge.flooded")) == 1 and stars(tab, first_rain) == ""
+  tab.click(take_back_button(1))
+  expect tally(tab) == "2 of 3 left, 1,000 sent: 368 drunk, 284 soaked in, 348 off the map"
+  expect stars(tab, first_rain) == "★★★"
   tab.click("Start over")
-  expect standing(tab) == ["3 of 3 left", "0", "0", "0"]
+  expect tally(tab) == "3 of 3 left, 0 sent: 0 drunk, 0 soaked in, 0 off the map"
   expect readings(tab) == ["64°", "30%", "1,500 m"] and tab.count(css(".gone")) == 2
 }
 
@@ -132,10 +117,11 @@ test "a cloud that now falls on dry ground says so, and its entry's figures stay
   figures = css(".entry:first-child :is(.share > :not(:last-child), .places)")
   logged = tab.texts(figures)
   expect logged[2] == "drank 288" and tab.count(css(".change")) == 0
-  expect cactuses_in(tab, 2) == ["flowering"]
-  tab.click(button(1))
-  expect standing(tab) == ["2 of 3 left", "227", "233", "540"] and tab.texts(figures) == logged
-  expect cactuses_in(tab, 2) == ["73 short"]
+  expect standings(tab, 2) == ["flowering"]
+  tab.click(take_back_button(1))
+  expect tally(tab) == "2 of 3 left, 1,000 sent: 227 drunk, 233 soaked in, 540 off the map"
+  expect tab.texts(figures) == logged
+  expect standings(tab, 2) == ["73 short"]
   expect message(tab) == "Alma drank 227 from that cloud."
   note = "Now, on drier ground: Alma drank 227, 233 soaked in, 479 ran off."
   expect tab.texts(css(".change")) == [note]
@@ -143,26 +129,20 @@ test "a cloud that now falls on dry ground says so, and its entry's figures stay
   // The next cloud's entry starts from the game as it is now.
   play(tab, straight)
   expect tab.texts(figures) == logged and tab.texts(css(".change")) == [note]
-  expect cactuses_in(tab, 3) == ["flowering"]
+  expect standings(tab, 3) == ["flowering"]
   expect tab.texts(css(".which"))[..2] == ["Cloud 2 of this game", "Cloud 1 of this game"]
   tab.click("Start over")
   expect tab.count(css(".change, .moved")) == 0
 }
 
-// How an entry says that each cactus stands.
-fn cactuses_in(tab: BrowserTab, entry: Int) -> List<Text> {
-  place = player.entry_names(tab).find("Entry {entry}") else panic("there's no such entry")
-  tab.texts(css(".entry:nth-child({place + 1}) .share > :last-child"))
-}
-
 test "an entry doesn't call a cactus flowering once the cloud that watered it has gone" {
   set_time_limit(120s)
   tab = after_playing(monsoon, [to_juana, Shot { heading: 30, push: 40, height: 1600 }])
-  expect cactuses_in(tab, 2) == ["200 short", "flowering", "flowering"]
-  tab.click(button(1))
-  expect cactuses_in(tab, 2) == ["200 short", "flowering", "440 short"]
+  expect standings(tab, 2) == ["200 short", "flowering", "flowering"]
+  tab.click(take_back_button(1))
+  expect standings(tab, 2) == ["200 short", "flowering", "440 short"]
   expect tab.count(css(".entry:first-child .flowering")) == 1 and tab.count(css(".change")) == 0
-  expect cactuses_in(tab, 1) == ["200 short", "250 short", "flowering"]
+  expect standings(tab, 1) == ["200 short", "250 short", "flowering"]
 }
 
 test "an entry counts no later cloud, and goes back to what was logged when it leaves the game" {
@@ -171,15 +151,15 @@ test "an entry counts no later cloud, and goes back to what was logged when it l
     Shot { heading: 120, push: 100, height: 1600 },
     Shot { heading: 140, push: 100, height: 1200 },
   ])
-  expect cactuses_in(tab, 2) == ["140 short", "26 over"]
-  tab.click(button(1))
-  expect cactuses_in(tab, 2) == ["140 short", "48 short"]
+  expect standings(tab, 2) == ["140 short", "26 over"]
+  tab.click(take_back_button(1))
+  expect standings(tab, 2) == ["140 short", "48 short"]
   play(tab, to_dalia)
-  expect cactuses_in(tab, 3) == ["flowering", "48 short"]
-  expect cactuses_in(tab, 2) == ["140 short", "48 short"]
+  expect standings(tab, 3) == ["flowering", "48 short"]
+  expect standings(tab, 2) == ["140 short", "48 short"]
   tab.click("Start over")
-  expect cactuses_in(tab, 2) == ["140 short", "26 over"]
-  expect cactuses_in(tab, 3) == ["flowering", "48 short"]
+  expect standings(tab, 2) == ["140 short", "26 over"]
+  expect standings(tab, 3) == ["flowering", "48 short"]
 }
 
 test "only an entry's standings follow the game, and its other figures stay as logged" {
@@ -188,9 +168,9 @@ test "only an entry's standings follow the game, and its other figures stay as l
     Shot { heading: 100, push: 40, height: 1500 },
     Shot { heading: 70, push: 50, height: 1300 },
   ])
-  expect tab.count(css(".reward")) == 1 and cactuses_in(tab, 2) == ["flowering"]
-  tab.click(button(1))
-  expect tab.texts(css(".amount b")) == ["271"]
+  expect tab.count(css(".reward")) == 1 and standings(tab, 2) == ["flowering"]
+  tab.click(take_back_button(1))
+  expect totals(tab) == ["271"]
   expect tab.texts(css(".entry:first-child .share > *"))
     == ["Alma", "360 on slopes", "drank 293", "29 short"]
   expect tab.texts(css(".change"))
@@ -204,7 +184,7 @@ test "the keys reach the button, and keep their place when it goes" {
   expect tab.bounding_box(css(".map")).width == 960.0
   tab.focus("Entry 3")
   for key in ["tab", "tab"] { tab.press(key) }
-  expect tab.is_focused(button(2))
+  expect tab.is_focused(take_back_button(2))
   tab.press("enter")
   expect tab.texts(css(".gone .name")) == ["Entry 2"] and tab.is_focused(css(".gone"))
   for key in ["tab", "tab", "tab", "space"] { tab.press(key) }
@@ -217,20 +197,16 @@ test "a double click takes back one cloud" {
   set_time_limit(120s)
   tab = after_playing(first_rain, [straight, too_high, too_high])
   tab.resize(1366, 625)
-  tab.double_click(button(2))
+  tab.double_click(take_back_button(2))
   expect tab.texts(css(".gone .name")) == ["Entry 2"]
 }
 
 test "a finger can take a cloud back" {
   set_time_limit(120s)
-  tab = open_blank_tab()
-  tab.add_touch_screen()
-  tab.resize(390, 800)
-  tab.visit("/")
-  tab.set_frame_rate(4)
+  tab = open_touch_screen(390, 800)
   for shot in [too_high, straight] { play(tab, shot) }
-  expect tab.bounding_box(button(1)).height >= 32.0
-  tab.tap(button(1))
-  expect standing(tab) == ["2 of 3 left", "227", "233", "540"]
+  expect tab.bounding_box(take_back_button(1)).height >= 32.0
+  tab.tap(take_back_button(1))
+  expect tally(tab) == "2 of 3 left, 1,000 sent: 227 drunk, 233 soaked in, 540 off the map"
   expect not tab.overflows_horizontally(css("html"))
 }

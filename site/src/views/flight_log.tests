@@ -1,5 +1,8 @@
 import test_tabs { BrowserTab, css, wait }
-import ../player { entry_names, message, open_game, open_level, play, readings }
+import ../player {
+  add_entries, aim, entry_names, message, open_game, open_level, play, play_by_keys, readings,
+  stars,
+}
 import ../rules/cloud { Shot }
 import ../samples {
   crosswind, first_rain, monsoon, straight, three_passes, to_alma, to_hugo_and_ines, to_juana,
@@ -117,11 +120,8 @@ test "a full log keeps the present game's entry, and leaves the map and the cont
   tab.resize(1280, 800)
   open_level(tab, monsoon)
   play(tab, to_hugo_and_ines)
-  player.aim(tab, too_high)
-  for _ in 0..25 {
-    for key in ["s", "f", "z"] { tab.press(key) }
-  }
-
+  aim(tab, too_high)
+  add_entries(tab, 25)
   expect entry_names(tab) == List.filled_by(19, i => "Entry {26 - i}") + ["Entry 1"]
   expect tab.texts(css(".entry:not(.gone) .name")) == ["Entry 1"]
   expect tab.bounding_box(css(".map")).width == 960.0
@@ -134,7 +134,7 @@ test "a full log keeps the present game's entry, and leaves the map and the cont
   top = tab.bounding_box(css(".entry:first-child")).y
   tab.scroll_by(css(".log ol"), 0.0, 900.0)
   expect tab.bounding_box(css(".entry:first-child")).y < top - 800.0
-  for key in ["s", "f"] { tab.press(key) }
+  play_by_keys(tab)
   expect tab.bounding_box(css(".entry:first-child")).y == top
 }
 
@@ -152,7 +152,7 @@ test "a level's log outlasts its win, but not a reload" {
   tab.reload()
   open_level(tab, first_rain)
   expect entry_names(tab).is_empty()
-  expect tab.texts(css("[role=tab]:first-child .earned")) == ["★★★"]
+  expect stars(tab, first_rain) == "★★★"
 }
 
 fn selected(tab: BrowserTab) -> List<Text> { tab.texts(css(".entry:has(:checked).selected .name")) }
@@ -236,11 +236,8 @@ test "the keys bring a whole entry into view, and each level's entries keep thei
   tab.resize(1280, 800)
   play(tab, straight)
   open_level(tab, monsoon)
-  player.aim(tab, to_hugo_and_ines)
-  for _ in 0..3 {
-    for key in ["s", "f", "z"] { tab.press(key) }
-  }
-
+  aim(tab, to_hugo_and_ines)
+  add_entries(tab, 3)
   list = tab.bounding_box(css(".log ol"))
   tab.focus("Entry 3")
   for key in ["down", "down", "up", "up"] {

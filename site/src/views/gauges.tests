@@ -1,7 +1,7 @@
 import test_tabs { BrowserTab, css, wait }
 import ../levels { Level }
 import ../picture/camera
-import ../player { open_game, play, weather_at }
+import ../player { message, open_game, open_level, play, weather_at }
 import ../rules/grid { xy }
 import ../samples { downpour, farthest, first_rain, monsoon, straight, to_hugo_and_ines, to_juana }
 
@@ -50,15 +50,15 @@ test "a flooded cactus has no flowers" {
 test "each cactus has its own gauge, flowers and report" {
   set_time_limit(120s)
   tab = open_game()
-  player.open_level(tab, monsoon)
+  open_level(tab, monsoon)
   play(tab, to_hugo_and_ines)
   expect gauge(tab)
     == ["flowering", "289 of 200–320", "flowering", "335 of 250–380", "waiting", "0 of 440–560"]
-  expect player.message(tab) == "Hugo drank 289 and Inés drank 335 from that cloud."
+  expect message(tab) == "Hugo drank 289 and Inés drank 335 from that cloud."
   expect has_flower(tab, monsoon, "Inés") and not has_flower(tab, monsoon, "Juana")
 
   play(tab, farthest)
-  expect player.message(tab).starts_with("No water reached a cactus.")
+  expect message(tab).starts_with("No water reached a cactus.")
   play(tab, to_juana)
   expect has_flower(tab, monsoon, "Juana")
 }

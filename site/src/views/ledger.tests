@@ -1,5 +1,5 @@
 import test_tabs { BrowserTab, css, wait }
-import ../player { aim, open_game, play }
+import ../player { aim, open_game }
 import ../rules/game { Game }
 import ../samples { farthest, first_rain, straight }
 

@@ -1,5 +1,5 @@
 import test_tabs { BrowserTab, css, wait }
-import ../player { open_game, readings, weather_at }
+import ../player { aim, open_game, play, readings, weather_at }
 import ../rules/cloud { Shot }
 import ../samples { first_rain, straight }
 
@@ -42,7 +42,7 @@ test "a cloud can't be steered once it has gone" {
 test "the gold dots lie under the coming flight, and end at the third ridge" {
   tab = open_game()
   shot = Shot { heading: 110, push: 60, height: 2400 }
-  player.aim(tab, shot)
+  aim(tab, shot)
   wait(500ms)
   world = first_rain.world()
   route = world.forecast(shot, 100.0)
@@ -55,7 +55,7 @@ test "the gold dots lie under the coming flight, and end at the third ridge" {
 test "a flight leaves a white track, which is blue where it rained" {
   tab = open_game()
   shot = straight
-  player.play(tab, shot)
+  play(tab, shot)
   tab.type("Heading", "150")
   wait(500ms)
   world = first_rain.world()
@@ -70,7 +70,7 @@ test "the map shows the selected entry's track to its end, and no other" {
   tab = open_game()
   shots = [80, 100].map(heading => Shot { heading, push: 50, height: 2400 })
   for shot in shots {
-    player.play(tab, shot)
+    play(tab, shot)
     tab.click("Take back")
   }
 

@@ -1,5 +1,5 @@
 import test_tabs { css, wait }
-import ../player { aim, open_game, weather_at }
+import ../player { aim, open_game, play, weather_at }
 import ../rules/cloud { Shot }
 import ../rules/game { Game }
 import ../rules/grid { Cell, xy }
@@ -55,7 +55,7 @@ test "wildflowers cover the sand after a win, and go if it's taken back" {
     i => camera.ground_point(terrain, Cell { column: 97 + i, row: 50 }) - xy(0.0, 6.0),
   )
   tab = open_game()
-  player.play(tab, to_alma)
+  play(tab, to_alma)
   wait(3s)
   expect spots.any(spot => weather_at(tab, spot).a == 255)
   tab.click("Take back")

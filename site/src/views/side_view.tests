@@ -1,6 +1,6 @@
 import test_tabs { BrowserTab, css, wait }
 import ../picture/survey { Survey }
-import ../player { aim, open_game }
+import ../player { aim, open_game, open_level, play }
 import ../rules/cloud { Shot }
 import ../rules/grid { Vector, xy }
 import ../samples { first_rain, monsoon, straight, to_hugo_and_ines, to_juana, too_high }
@@ -45,7 +45,7 @@ test "the selected entry's whole flight and rain show beside the forecast, even 
   expect tab.count(css(".remembered .flight")) == 0
   shots = [2400, 1200].map(height => Shot { heading: 90, push: 50, height })
   for shot in shots {
-    player.play(tab, shot)
+    play(tab, shot)
     tab.click("Take back")
   }
 
@@ -87,9 +87,9 @@ fn color_at_column(tab: BrowserTab, group: Str, column: F64) -> Int? {
 test "the ground has the color of the cactus that it drains to" {
   set_time_limit(240s)
   tab = open_game()
-  player.open_level(tab, monsoon)
+  open_level(tab, monsoon)
   shot = to_hugo_and_ines
-  player.play(tab, shot)
+  play(tab, shot)
   world = monsoon.world()
   (land, flown) = (Survey(world), world.forecast(shot, 120.0))
   var seen = Set<Int?>()
@@ -106,7 +106,7 @@ test "the ground has the color of the cactus that it drains to" {
 test "no flight can cross a label" {
   set_time_limit(120s)
   tab = open_game()
-  player.play(tab, straight)
+  play(tab, straight)
   for (width, height) in [(1280, 800), (900, 625), (390, 800)] {
     tab.resize(width, height)
     plot = tab.bounding_box(css(".current svg"))
@@ -123,9 +123,9 @@ test "no flight can cross a label" {
 test "an entry and the forecast have separate plots, which say whose they are" {
   set_time_limit(120s)
   tab = open_game()
-  player.open_level(tab, monsoon)
+  open_level(tab, monsoon)
   expect tab.texts(css(".whose")) == ["Forecast"]
-  player.play(tab, to_hugo_and_ines)
+  play(tab, to_hugo_and_ines)
   tab.type("Heading", "100")
   expect tab.texts(css(".remembered .whose, .forecast .whose")) == ["Entry 1", "Forecast"]
   for (width, height) in [(1280, 800), (1366, 625), (390, 800)] {
@@ -143,7 +143,7 @@ test "an entry and the forecast have separate plots, which say whose they are" {
   label = tab.bounding_box(css(".current .whose"))
   expect label.y + label.height < tab.bounding_box(css(".current .flight")).y
 
-  player.aim(tab, to_juana)
+  aim(tab, to_juana)
   tab.click("Send the cloud")
   expect tab.texts(css(".whose")) == ["This cloud"]
   tab.click("Skip ahead")
