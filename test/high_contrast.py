@@ -6,23 +6,9 @@ A page test can't force colors, so this compares pictures from a Chromium of its
 import json
 
 from chromium import open_game
+from game import Game
 
 HELPERS = """
-  window.all = selector => [...document.querySelectorAll(selector)];
-  window.drawn = () => new Promise(done => requestAnimationFrame(() => setTimeout(done)));
-
-  window.play = async (...aim) => {
-    for (const [index, slider] of all("[type=range]").entries()) {
-      slider.value = aim[index];
-      slider.dispatchEvent(new Event("input", { bubbles: true }));
-      await drawn();
-    }
-    for (const label of ["Send the cloud", "Skip ahead"]) {
-      all("button").find(button => button.textContent == label).click();
-      await drawn();
-    }
-  };
-
   // One of each kind of thing on the screen that has no words, and so can only be seen by its paint.
   window.find_marks = () => {
     const kinds = new Map();
@@ -58,66 +44,66 @@ HELPERS = """
 CLEAR = 3
 
 
-def set_theme(browser, theme):
+def set_theme(game, theme):
     """The theme is "light" or "dark", or None for the page's own colors."""
-    browser.call("Emulation.setEmulatedMedia", browser.tab, features=[
+    game.call("Emulation.setEmulatedMedia", features=[
         {"name": "forced-colors", "value": "active" if theme else "none"},
         {"name": "prefers-color-scheme", "value": theme or "dark"},
         {"name": "prefers-reduced-motion", "value": "reduce"},
     ])
 
 
-def contrast(browser, element):
+def contrast(game, element):
     """How much an element stands out from what's behind it."""
-    x, y, width, height = browser.run(f"(box => [box.x, box.y, box.width, box.height])({element}.getBoundingClientRect())")
+    x, y, width, height = game.run(f"(box => [box.x, box.y, box.width, box.height])({element}.getBoundingClientRect())")
     clip = {"x": x - 1, "y": y - 1, "width": width + 2, "height": height + 2, "scale": 1}
     pictures = []
     for visibility in ["hidden", ""]:
-        browser.run(f"{element}.style.visibility = '{visibility}'")
-        pictures.append(browser.call("Page.captureScreenshot", browser.tab, clip=clip)["data"])
-    return browser.run(f"greatest_contrast(...{json.dumps(pictures)})")
+        game.run(f"{element}.style.visibility = '{visibility}'")
+        pictures.append(game.call("Page.captureScreenshot", clip=clip)["data"])
+    return game.run(f"greatest_contrast(...{json.dumps(pictures)})")
 
 
-def check_a_win(browser):
-    browser.run("(async () => { await play(90, 50, 2400); await play(90, 50, 2400); await play(64, 30, 1500) })()")
+def check_a_win(game):
+    for aim in [(90, 50, 2400), (90, 50, 2400), (64, 30, 1500)]:
+        game.play(aim)
     parts = [".fill", ".flown", ".rained", ".flight"] + [f".shares > :nth-child({n})" for n in [3, 4, 5]]
     for theme in ["light", "dark"]:
-        set_theme(browser, theme)
-        faint = [part for part in parts if contrast(browser, f"all('{part}')[0]") < CLEAR]
+        set_theme(game, theme)
+        faint = [part for part in parts if contrast(game, f"all('{part}')[0]") < CLEAR]
         assert not faint, f"these don't show in the {theme} theme: {faint}"
-        stars = browser.run("all('.stars').map(stars => stars.textContent)")
+        stars = game.run("all('.stars').map(stars => stars.textContent)")
         assert stars == ["★☆☆"] + ["☆☆☆"] * 5 + ["★☆☆"], f"the tabs and the banner show {stars}"
-        fill, track = browser.run("['.fill', '.track'].map(part => all(part)[0].clientWidth)")
+        fill, track = game.run("['.fill', '.track'].map(part => all(part)[0].clientWidth)")
         assert abs(fill - track * 368 / 750) <= 1, "Alma's gauge isn't filled to 368"
 
 
-def check_every_mark(browser):
+def check_every_mark(game):
     """Whatever shows in the page's own colors is clear in high contrast, or as clear as it was."""
-    set_theme(browser, None)
-    browser.run("all('[role=tab]')[5].click(), drawn()")
-    browser.run("play(48, 80, 1400).then(() => play(90, 50, 1200))")
-    names = browser.run("find_marks()")
+    set_theme(game, None)
+    game.open_level("Monsoon")
+    for aim in [(48, 80, 1400), (90, 50, 1200)]:
+        game.play(aim)
+    names = game.run("find_marks()")
     assert len(names) > 20, f"most of the marks weren't found: {names}"
 
     # A canvas that's no longer painted makes the pictures much quicker.
-    browser.run("window.requestAnimationFrame = () => {}")
-    usual = [contrast(browser, f"marks[{index}]") for index in range(len(names))]
+    game.run("window.requestAnimationFrame = () => {}")
+    usual = [contrast(game, f"marks[{index}]") for index in range(len(names))]
     colors = "['.shares > *', '.ledger i'].map(parts => all(parts).map(part => getComputedStyle(part).backgroundColor))"
     for theme in ["light", "dark"]:
-        set_theme(browser, theme)
+        set_theme(game, theme)
         faint = [
             name for index, name in enumerate(names)
-            if contrast(browser, f"marks[{index}]") < min(usual[index], CLEAR)]
+            if contrast(game, f"marks[{index}]") < min(usual[index], CLEAR)]
         assert not faint, f"these are too faint in the {theme} theme: {faint}"
-        bar, legend = browser.run(colors)
+        bar, legend = game.run(colors)
         assert bar == legend and len(set(bar)) == 5, f"the ledger's parts can't be told apart: {bar}"
 
 
 with open_game() as browser:
-    browser.call(
-        "Emulation.setDeviceMetricsOverride", browser.tab,
-        width=1280, height=800, deviceScaleFactor=1, mobile=False)
-    assert browser.becomes_true("document.querySelector('.map') != null"), "the page never loaded"
-    browser.run(HELPERS)
-    check_a_win(browser)
-    check_every_mark(browser)
+    game = Game(browser)
+    game.call("Emulation.setDeviceMetricsOverride", width=1280, height=800, deviceScaleFactor=1, mobile=False)
+    game.run(HELPERS)
+    check_a_win(game)
+    check_every_mark(game)

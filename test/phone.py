@@ -2,19 +2,18 @@
 
 A point is (x, y) on the glass, in pixels that are the same size however far the page is zoomed.
 """
+from game import Game
 
 OPENING_AIM = [90, 50, 1200]
 
-HELPERS = """
-  window.all = selector => [...document.querySelectorAll(selector)];
-  window.button = label => all("button").find(button => button.textContent == label);
-
-  // The page's clock stands still until it's moved on, so no flight ends before it's meant to.
+# The page's clock stands still until it's moved on, so no flight ends before it's meant to.
+STOP_CLOCK = """
   const request_frame = requestAnimationFrame;
   window.clock = 0;
   window.requestAnimationFrame = draw => request_frame(() => draw(clock));
-  window.frames_pass = async count => { while (count--) await new Promise(request_frame) };
+"""
 
+ON_GLASS = """
   window.on_glass = element => {
     const box = element.getBoundingClientRect(), { offsetLeft, offsetTop, scale } = visualViewport;
     return [box.left - offsetLeft, box.top - offsetTop, box.right - offsetLeft, box.bottom - offsetTop]
@@ -23,15 +22,14 @@ HELPERS = """
 """
 
 
-class Phone:
+class Phone(Game):
     """A freshly loaded page with no stars, in place of the browser's last."""
 
     def __init__(self, browser, width, height):
-        self.browser, self.run = browser, browser.run
+        super().__init__(browser)
         self.width, self.height = width, height
         self.middle = (width / 2, height / 2)
         self.fingers = {}
-        browser.becomes_true("document.querySelector('.map') != null")
         self.call("Page.close")
         browser.open("about:blank", **browser.call("Target.createBrowserContext"))
         self.call(
@@ -39,13 +37,10 @@ class Phone:
             width=width, height=height, deviceScaleFactor=1, mobile=True)
         self.call("Emulation.setTouchEmulationEnabled", enabled=True, maxTouchPoints=5)
         self.call("Page.enable")
-        self.call("Page.addScriptToEvaluateOnNewDocument", source=HELPERS)
+        self.call("Page.addScriptToEvaluateOnNewDocument", source=STOP_CLOCK + ON_GLASS)
         self.call("Page.navigate", url=browser.site)
-        assert browser.becomes_true("all('.map').length == 1"), "the page never loaded"
+        self.await_page()
         self.run("frames_pass(5)")
-
-    def call(self, method, **params):
-        return self.browser.call(method, self.browser.tab, **params)
 
     def zoom(self):
         return self.run("visualViewport.scale")
@@ -53,9 +48,6 @@ class Phone:
     def view(self):
         """The zoom, and how far the view is from the page's left and its top."""
         return self.run("(view => [view.scale, view.pageLeft, view.pageTop])(visualViewport)")
-
-    def aim(self):
-        return self.run("all('[type=range]').map(slider => +slider.value)")
 
     def box(self, element="all('.map')[0]"):
         """Its left, top, right and bottom."""
@@ -70,9 +62,6 @@ class Phone:
     def is_filled_by_map(self):
         left, top, right, bottom = self.box()
         return left <= 0 and top <= 0 and right >= self.width and bottom >= self.height
-
-    def is_flying(self):
-        return self.run("!button('Skip ahead').disabled")
 
     def touch(self, kind, fingers):
         # Chromium multiplies each point by the zoom, so that has to have settled.
@@ -111,7 +100,7 @@ class Phone:
         self.slide({1: (x - last_gap / 2, y), 2: (x + last_gap / 2, y)})
         self.lift(1, 2)
 
-    def press(self, label):
+    def tap(self, label):
         """Swipes beside the map until a button is in view, and taps it."""
         for _ in range(10):
             left, top, right, bottom = self.box(f"button('{label}')")
@@ -123,13 +112,6 @@ class Phone:
                 return self.run("frames_pass(2)")
             self.swipe((self.width - 8, self.height - 40), (self.width - 8, self.height - 240))
         raise AssertionError(f"swipes didn't reach {label}")
-
-    def set_aim(self, aim):
-        for index, value in enumerate(aim):
-            self.run(f"""(slider => {{
-              slider.value = {value};
-              slider.dispatchEvent(new Event("input", {{ bubbles: true }}));
-            }})(all("[type=range]")[{index}]), frames_pass(1)""")
 
     def center_map(self):
         self.run("all('.map')[0].scrollIntoView({ block: 'center' }), frames_pass(2)")

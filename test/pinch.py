@@ -25,21 +25,21 @@ def fill_screen_with_map(phone):
 
 
 def check_a_sideways_phone_gets_back(phone):
-    phone.press("Send the cloud")
+    phone.tap("Send the cloud")
     fill_screen_with_map(phone)
     assert phone.is_flying()
     phone.let_water_stop()
     assert phone.is_filled_by_map()
     phone.pinch(phone.middle, 360, 60)
     assert (phone.zoom(), phone.aim()) == (1, OPENING_AIM), (phone.zoom(), phone.aim())
-    phone.press("Send the cloud")
+    phone.tap("Send the cloud")
     phone.let_water_stop()
     assert phone.run("all('.message')[0].textContent") == "The desert is in flower, with 2 clouds."
-    assert totals(phone) == {"Alma": 515}, totals(phone)
+    assert phone.totals() == {"Alma": 515}, phone.totals()
 
 
 def check_the_closest_zoom_is_undone(phone):
-    phone.press("Send the cloud")
+    phone.tap("Send the cloud")
     for _ in range(3):
         phone.pinch(phone.on_map(0.5, 0.5), 100, 360)
     assert phone.zoom() == 5 and phone.is_filled_by_map() and phone.is_flying()
@@ -50,15 +50,15 @@ def check_the_closest_zoom_is_undone(phone):
 
 
 def check_a_chosen_aim_is_kept(phone):
-    phone.run("all('[role=tab]')[5].click(), frames_pass(2)")
+    phone.open_level("Monsoon")
     phone.set_aim([48, 80, 1400])
     phone.pinch(phone.on_map(0.5, 0.5), 140, 300)
     assert phone.zoom() > 1.5, phone.zoom()
     phone.pinch(phone.on_map(0.5, 0.5), 360, 60)
     assert (phone.zoom(), phone.aim()) == (1, [48, 80, 1400]), (phone.zoom(), phone.aim())
-    phone.press("Send the cloud")
+    phone.tap("Send the cloud")
     phone.let_water_stop()
-    assert totals(phone) == {"Hugo": 289, "Inés": 335, "Juana": 0}, totals(phone)
+    assert phone.totals() == {"Hugo": 289, "Inés": 335, "Juana": 0}, phone.totals()
 
 
 def check_two_fingers_move_the_view_and_one_aims(phone):
@@ -109,11 +109,6 @@ def check_a_finger_aims_true_when_zoomed(phone):
     phone.set_aim(OPENING_AIM)
     phone.pinch(phone.on_map(0.35, 0.5), 140, 260)
     assert phone.zoom() > 1.3 and aim_at_spot() == aim != OPENING_AIM, (phone.zoom(), phone.aim(), aim)
-
-
-def totals(phone):
-    return phone.run("""Object.fromEntries(all(".gauge").map(gauge => [
-      gauge.querySelector("strong").textContent, +gauge.querySelector("b").textContent]))""")
 
 
 with open_game() as browser:

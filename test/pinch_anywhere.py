@@ -9,12 +9,8 @@ from phone import Phone
 CLOSEST = 5
 
 
-def click(phone, label):
-    phone.run(f"button('{label}').click(), frames_pass(2)")
-
-
 def win(phone):
-    click(phone, "Send the cloud")
+    phone.click("Send the cloud")
     phone.let_water_stop()
     assert phone.run("all('.reward').length") == 1
 
@@ -46,10 +42,10 @@ def pinch_until(phone, dice, zoom, gap, last_gap):
 def check_every_stage(phone, dice):
     """The page is zoomed right in at one stage of the game, and right out at the next."""
     steps = [
-        lambda: click(phone, "Send the cloud"),
+        lambda: phone.click("Send the cloud"),
         phone.let_water_stop,
         lambda: win(phone),
-        lambda: click(phone, "Take back"),
+        lambda: phone.click("Take back"),
     ]
     wide = min(phone.width - 20, 400)
     for step in steps:
