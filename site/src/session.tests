@@ -1,6 +1,10 @@
 import test_tabs { BrowserTab, css, wait }
-import ./player { level_tab, message, open_game, play_by_keys, readings, tally }
-import ./samples { crosswind, downpour, farthest, first_rain, straight, three_passes }
+import ./player {
+  after_playing, level_tab, message, open_game, play_by_keys, readings, stars, tally,
+}
+import ./samples {
+  crosswind, downpour, farthest, first_rain, straight, three_passes, to_alma, to_beto,
+}
 
 with test_tabs
 
@@ -138,4 +142,16 @@ test "a level that was won starts afresh, and leaves the focus on the levels" {
   tab.press_in(level_tab(three_passes), "left")
   expect tally(tab) == "3 of 3 left, 0 sent: 0 drunk, 0 soaked in, 0 off the map"
   expect tab.is_focused(level_tab(first_rain))
+}
+
+test "Next landscape goes on to a level that's already won, which starts afresh" {
+  set_time_limit(120s)
+  tab = after_playing(three_passes, [to_beto])
+  player.open_level(tab, first_rain)
+  player.play(tab, to_alma)
+  tab.click("Next landscape")
+  expect tab.texts(css(".banner h2")) == ["Three Passes"]
+  expect tally(tab) == "3 of 3 left, 0 sent: 0 drunk, 0 soaked in, 0 off the map"
+  expect readings(tab) == ["90°", "50%", "1,200 m"] and stars(tab, three_passes) == "★★★"
+  expect tab.texts(css(".which")) == ["Cloud 1, no longer in the game"]
 }

@@ -1,12 +1,12 @@
 import test_tabs { BrowserTab, css, wait }
 import ../player {
-  add_entries, aim, entry_names, message, open_game, open_level, play, play_by_keys, readings,
-  stars,
+  add_entries, after_playing, aim, entry_names, message, open_game, open_level, play, play_by_keys,
+  readings, standings, stars, take_back_button, totals,
 }
 import ../rules/cloud { Shot }
 import ../samples {
-  crosswind, first_rain, monsoon, straight, three_passes, to_alma, to_hugo_and_ines, to_juana,
-  too_high,
+  crosswind, first_rain, monsoon, straight, three_passes, to_alma, to_dalia, to_elio,
+  to_hugo_and_ines, to_juana, too_high,
 }
 
 with test_tabs
@@ -248,4 +248,34 @@ test "the keys bring a whole entry into view, and each level's entries keep thei
 
   open_level(tab, first_rain)
   expect tab.texts(css(".share > *")) == ["Alma", "294 on slopes", "drank 227", "73 short"]
+}
+
+test "clouds that move up twice show where they are now, and where they were logged" {
+  set_time_limit(120s)
+  tab = after_playing(crosswind, [too_high, too_high, to_dalia, to_elio])
+  expect tab.texts(css(".reward .earned")) == ["★"]
+  for entry in [1, 2] { tab.click(take_back_button(entry)) }
+  expect message(tab) == "The desert is in flower, with 2 clouds."
+  expect tab.texts(css(".reward .earned")) == ["★★★"] and totals(tab) == ["185", "185"]
+  expect tab.texts(css(".entry:not(.gone) :is(.name, .which, .moved)")) == [
+    "Entry 4", "Cloud 2 of this game", "Logged as cloud 4",
+    "Entry 3", "Cloud 1 of this game", "Logged as cloud 3",
+  ]
+  expect tab.count(css(".change")) == 0
+}
+
+test "an entry's standings hold still while a later cloud's water is drunk" {
+  set_time_limit(120s)
+  tab = after_playing(first_rain, [straight])
+  tab.click("Send the cloud")
+  var seen = totals(tab)
+  for _ in 0..40 {
+    wait(250ms)
+    seen += totals(tab)
+    expect standings(tab, 1) == ["73 short"]
+  }
+
+  expect tab.is_disabled("Skip ahead") and entry_names(tab) == ["Entry 2", "Entry 1"]
+  expect seen.first() == "227" and seen.last() == "515"
+  expect seen == seen.sorted() and Set.of(seen).size > 2
 }

@@ -1,7 +1,9 @@
 import test_tabs { BrowserTab, css, wait }
 import ../levels { Level }
 import ../picture/camera
-import ../player { message, open_game, open_level, play, weather_at }
+import ../player {
+  after_playing, message, open_game, open_level, play, standings, totals, weather_at,
+}
 import ../rules/grid { xy }
 import ../samples { downpour, farthest, first_rain, monsoon, straight, to_hugo_and_ines, to_juana }
 
@@ -61,4 +63,13 @@ test "each cactus has its own gauge, flowers and report" {
   expect message(tab).starts_with("No water reached a cactus.")
   play(tab, to_juana)
   expect has_flower(tab, monsoon, "Juana")
+}
+
+test "a gauge that's far over its limit is filled to its end, and no further" {
+  set_time_limit(120s)
+  tab = after_playing(monsoon, [to_hugo_and_ines, to_hugo_and_ines])
+  expect message(tab) == "That was too much for Hugo and Inés. Take the cloud back, or start over."
+  expect totals(tab) == ["603", "716", "35"]
+  expect tab.bounding_boxes(css(".fill"))[..2] == tab.bounding_boxes(css(".track"))[..2]
+  expect standings(tab, 2) == ["283 over", "336 over", "405 short"]
 }

@@ -1,6 +1,8 @@
-import test_tabs { css }
-import ../player { message, open_game, open_level }
-import ../samples { crosswind }
+import test_tabs { css, wait }
+import ../player {
+  after_playing, aim, entry_names, message, open_game, open_level, readings, tally,
+}
+import ../samples { crosswind, straight, to_dalia }
 
 with test_tabs
 
@@ -19,6 +21,34 @@ test "the solution wins, even after a wasted cloud" {
   }
 
   expect message(tab) == "The desert is in flower, with 2 clouds."
+}
+
+test "after a flood, Solution can only start over" {
+  set_time_limit(120s)
+  tab = after_playing(crosswind, [to_dalia, to_dalia])
+  expect tab.texts(css(".gauge.flooded :is(strong, b)")) == ["Dalia", "427"]
+  tab.click("Solution")
+  expect tab.is_disabled("Aim cloud 2")
+  tab.click("Start over with this aim")
+  expect tally(tab) == "4 of 4 left, 0 sent: 0 + 0 drunk, 0 soaked in, 0 off the map"
+  expect readings(tab) == ["42°", "40%", "1,700 m"]
+  expect tab.texts(css(".which"))
+    == ["Cloud 2, no longer in the game", "Cloud 1, no longer in the game"]
+}
+
+test "while a cloud flies, Solution can only start over, and that cloud gets no entry" {
+  set_time_limit(120s)
+  tab = open_game()
+  open_level(tab, crosswind)
+  aim(tab, straight)
+  tab.click("Send the cloud")
+  wait(1s)
+  tab.click("Solution")
+  expect tab.is_disabled("Aim cloud 2") and message(tab) == "The cloud is on its way."
+  tab.click("Start over with this aim")
+  wait(10s)
+  expect tab.is_visible("4 of 4 left") and readings(tab) == ["42°", "40%", "1,700 m"]
+  expect entry_names(tab).is_empty()
 }
 
 test "the keys do what the help says, even once the focused button is disabled" {
