@@ -51,14 +51,6 @@ test "a cloud that's taken back in the middle of a storm leaves no water behind"
   expect tally(tab) == "2 of 3 left, 1,000 sent: 227 drunk, 233 soaked in, 540 off the map"
 }
 
-test "a double click sends one cloud" {
-  set_time_limit(120s)
-  tab = open_game()
-  tab.double_click("Send the cloud")
-  expect tally(tab) == "2 of 3 left, 1,000 sent: 0 drunk, 0 soaked in, 0 off the map"
-  expect tab.is_disabled("Heading")
-}
-
 test "flooding the second cactus loses the level, though the first is still dry" {
   set_time_limit(120s)
   tab = open_game()

@@ -193,14 +193,6 @@ test "the keys reach the button, and keep their place when it goes" {
   expect controls.y >= 0.0 and tab.bounding_box(css(".map")).width == 960.0
 }
 
-test "a double click takes back one cloud" {
-  set_time_limit(120s)
-  tab = after_playing(first_rain, [straight, too_high, too_high])
-  tab.resize(1366, 625)
-  tab.double_click(take_back_button(2))
-  expect tab.texts(css(".gone .name")) == ["Entry 2"]
-}
-
 test "a finger can take a cloud back" {
   set_time_limit(120s)
   tab = open_touch_screen(390, 800)

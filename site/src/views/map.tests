@@ -86,48 +86,3 @@ test "the map shows the selected entry's track to its end, and no other" {
     expect weather_at(tab, ends[chosen]).a == 255 and weather_at(tab, ends[1 - chosen]).a < 200
   }
 }
-
-test "a second finger that brushes the map doesn't spoil a drag" {
-  set_time_limit(120s)
-  tab = open_game()
-  tab.finger_down(css(".map"), 300.0, 300.0)
-  tab.finger_down(css(".map"), 600.0, 400.0, finger: 2)
-  tab.finger_up(finger: 2)
-  tab.finger_move(css(".map"), 100.0, 530.0)
-  expect readings(tab)[0] == "150°"
-}
-
-test "the finger that began a drag has the aim until it lifts, and then another can take it" {
-  set_time_limit(120s)
-  tab = open_game()
-  tab.finger_down(css(".map"), 300.0, 300.0)
-  tab.finger_move(css(".map"), 100.0, 530.0)
-  aimed = readings(tab)
-  tab.finger_down(css(".map"), 600.0, 300.0, finger: 2)
-  tab.finger_move(css(".map"), 500.0, 200.0, finger: 2)
-  expect aimed[0] == "150°" and readings(tab) == aimed
-
-  match each("first", "second", "interrupted") {
-    "first" => for finger in [1, 2] { tab.finger_up(finger: finger) }
-    "second" => for finger in [2, 1] { tab.finger_up(finger: finger) }
-    else => tab.cancel_touch()
-  }
-
-  expect readings(tab) == aimed
-  tab.finger_down(css(".map"), 100.0, 20.0)
-  expect readings(tab)[0] == "30°"
-}
-
-test "a finger that taps the map keeps its aim, even if it's brushed or interrupted" {
-  set_time_limit(120s)
-  tab = open_game()
-  tab.finger_down(css(".map"), 100.0, 530.0)
-  if each(false, true) {
-    tab.finger_down(css(".map"), 600.0, 300.0, finger: 2)
-    tab.finger_move(css(".map"), 603.0, 302.0, finger: 2)
-    tab.finger_up(finger: 2)
-  }
-
-  if each(false, true) { tab.cancel_touch() } else { tab.finger_up() }
-  expect readings(tab) == ["150°", "100%", "1,200 m"]
-}

@@ -1,11 +1,12 @@
-// A double click or tap on a button that's gone by the second half.
+// Double clicks and taps, whether it's the shield or Stet that takes their second half.
 import test_tabs { BrowserTab, css, wait }
-import ./player {
-  add_entries, aim, message, open_game, open_level, open_touch_screen, play, readings,
+import ../player {
+  add_entries, after_playing, aim, message, open_game, open_level, open_touch_screen, play,
+  readings, take_back_button, tally,
 }
-import ./rules/cloud { Shot }
-import ./rules/grid { Vector, xy }
-import ./samples { crosswind, to_alma }
+import ../rules/cloud { Shot }
+import ../rules/grid { Vector, xy }
+import ../samples { crosswind, first_rain, straight, to_alma, too_high }
 
 with test_tabs
 
@@ -70,11 +71,11 @@ test "a double click on Close leaves the aim, and a click there a second later s
   set_time_limit(120s)
   tab = open_game()
   open_solution(tab)
-  spot = middle(tab, "Close")
+  point = middle(tab, "Close")
   tab.double_click("Close")
   expect readings(tab) == ["90°", "50%", "1,200 m"] and tab.count(css("dialog")) == 0
   wait(1s)
-  press_at(tab, :mouse, spot)
+  press_at(tab, :mouse, point)
   expect readings(tab)[1] == "100%"
 }
 
@@ -138,12 +139,28 @@ test "a double press on Next landscape, or outside a dialog, leaves the aim alon
   play(tab, to_alma)
   wait(1s)
   (button, map) = (tab.bounding_box("Next landscape"), tab.bounding_box(css(".map")))
-  spot = xy(button.x + button.width / 2.0, button.y + button.height - 4.0)
-  expect (spot + wobble(pointer)).y > map.y
-  press_twice(tab, pointer, spot)
+  point = xy(button.x + button.width / 2.0, button.y + button.height - 4.0)
+  expect (point + wobble(pointer)).y > map.y
+  press_twice(tab, pointer, point)
   expect tab.is_visible("Three Passes") and readings(tab) == ["90°", "50%", "1,200 m"]
 
   open_solution(tab)
   press_twice(tab, pointer, xy(map.x + 100.0, tab.bounding_box(css("dialog")).y - 30.0))
   expect tab.count(css("dialog")) == 0 and readings(tab) == ["90°", "50%", "1,200 m"]
+}
+
+test "a double click sends one cloud" {
+  set_time_limit(120s)
+  tab = open_game()
+  tab.double_click("Send the cloud")
+  expect tally(tab) == "2 of 3 left, 1,000 sent: 0 drunk, 0 soaked in, 0 off the map"
+  expect tab.is_disabled("Heading")
+}
+
+test "a double click takes back one cloud" {
+  set_time_limit(120s)
+  tab = after_playing(first_rain, [straight, too_high, too_high])
+  tab.resize(1366, 625)
+  tab.double_click(take_back_button(2))
+  expect tab.texts(css(".gone .name")) == ["Entry 2"]
 }
