@@ -39,3 +39,9 @@ test "another level has its own land, with a green catchment where the first had
   last = tab.color_at(css(".land"), map.width * 0.68, map.height * 0.8)
   expect first.r > first.g and last.g > last.r
 }
+
+test "random play doesn't break the page, or mix up its levels" {
+  set_time_limit(240s)
+  tab = open_game()
+  tab.run_random_steps(40)
+}

@@ -1,6 +1,10 @@
 import test_tabs { BrowserTab, becomes_true, css, wait }
-import ./player { message, open_game, open_level, play, readings }
-import ./samples { crosswind, downpour, first_rain, monsoon, straight, to_alma, to_beto }
+import ./player {
+  after_playing, message, open_game, open_level, play, readings, take_back_button, tally,
+}
+import ./samples {
+  crosswind, downpour, first_rain, monsoon, straight, to_alma, to_beto, to_dalia, to_elio, too_high,
+}
 
 with test_tabs
 
@@ -192,4 +196,28 @@ test "whatever befalls the storage, no star leaves the screen, and the next win 
   saved = json.decode<Results>(tab.stored(:local, "results") else "nothing")
   expect saved.fewest_clouds.get("First Rain") == 1
   expect saved.fewest_clouds.has("Monsoon") == (kind != :room_returns)
+}
+
+test "taking back a wasted cloud earns and saves another star" {
+  set_time_limit(120s)
+  tab = after_playing(first_rain, [too_high, to_alma])
+  expect player.stars(tab, first_rain) == "★★"
+  tab.click(take_back_button(1))
+  expect message(tab) == "The desert is in flower, with 1 cloud."
+  expect tab.texts(css(".reward .earned")) == ["★★★"] and player.stars(tab, first_rain) == "★★★"
+  expect tally(tab) == "2 of 3 left, 1,000 sent: 368 drunk, 284 soaked in, 348 off the map"
+  tab.reload()
+  expect player.stars(tab, first_rain) == "★★★"
+}
+
+test "a level that's won no longer keeps its stars" {
+  set_time_limit(120s)
+  tab = after_playing(crosswind, [to_elio, to_dalia])
+  expect tab.texts(css(".reward .earned")) == ["★★★"]
+  tab.click(take_back_button(1))
+  expect tally(tab) == "3 of 4 left, 1,000 sent: 185 + 0 drunk, 58 soaked in, 757 off the map"
+  expect tab.is_enabled("Send the cloud") and tab.count(css(".reward")) == 0
+  expect player.stars(tab, crosswind) == "★★★"
+  tab.reload()
+  expect player.stars(tab, crosswind) == "★★★"
 }

@@ -1,9 +1,11 @@
 import test_tabs { BrowserTab, css, wait }
 import ./player {
-  after_playing, level_tab, message, open_game, play_by_keys, readings, stars, tally,
+  after_playing, level_tab, message, open_game, play_by_keys, readings, stars, take_back_button,
+  tally, totals,
 }
 import ./samples {
-  crosswind, downpour, farthest, first_rain, straight, three_passes, to_alma, to_beto,
+  crosswind, downpour, farthest, first_rain, monsoon, straight, three_passes, to_alma, to_beto,
+  to_juana, too_high,
 }
 
 with test_tabs
@@ -71,10 +73,80 @@ test "starting over goes back to the first cloud's aim, on ground that's dry aga
   expect tab.texts(css(".ledger dd")) == ["0", "0", "0", "0", "0"]
 }
 
-test "random play doesn't break the page, or mix up its levels" {
-  set_time_limit(240s)
+test "the cloud's water goes, its entry stays, and the later cloud moves up" {
+  set_time_limit(120s)
+  tab = after_playing(monsoon, [to_juana, Shot { heading: 30, push: 40, height: 1600 }])
+  expect totals(tab) == ["0", "272", "478"] and tab.count(css(".moved")) == 0
+  tab.click(take_back_button(1))
+  expect tally(tab) == "3 of 4 left, 1,000 sent: 0 + 272 + 0 drunk, 128 soaked in, 600 off the map"
+  expect readings(tab) == ["106°", "40%", "1,500 m"]
+  expect tab.texts(css(".which, .moved"))
+    == ["Cloud 1 of this game", "Logged as cloud 2", "Cloud 1, no longer in the game"]
+  expect tab.is_visible(take_back_button(2)) and not tab.is_visible(take_back_button(1))
+  expect tab.is_checked("Entry 2") and tab.count(css(".change")) == 0
+}
+
+test "taking back an earlier cloud can undo a flood" {
+  set_time_limit(120s)
+  tab = after_playing(crosswind, [
+    Shot { heading: 120, push: 100, height: 1600 },
+    Shot { heading: 140, push: 100, height: 1200 },
+  ])
+  expect tab.texts(css(".gauge.flooded .amount b")) == ["246"]
+  tab.click(take_back_button(1))
+  expect tally(tab) == "3 of 4 left, 1,000 sent: 0 + 72 drunk, 96 soaked in, 832 off the map"
+  expect tab.is_enabled("Send the cloud")
+}
+
+test "Take back then goes through the clouds that remain, from the latest" {
+  set_time_limit(120s)
+  tab = after_playing(first_rain, [
+    straight,
+    too_high,
+    Shot { heading: 30, push: 100, height: 2400 },
+  ])
+  expect tab.is_visible("0 of 3 left")
+  tab.click(take_back_button(2))
+  expect tally(tab) == "1 of 3 left, 2,000 sent: 227 drunk, 233 soaked in, 1,540 off the map"
+  expect readings(tab) == ["90°", "50%", "2,400 m"]
+  tab.click("Take back")
+  expect tally(tab) == "2 of 3 left, 1,000 sent: 227 drunk, 233 soaked in, 540 off the map"
+  expect readings(tab) == ["30°", "100%", "2,400 m"]
+  expect tab.texts(css(".gone .name")) == ["Entry 3", "Entry 2"]
+  tab.click("Take back")
+  expect tally(tab) == "3 of 3 left, 0 sent: 0 drunk, 0 soaked in, 0 off the map"
+}
+
+test "the button waits for the water to stop, and on the latest cloud is just like Take back" {
+  set_time_limit(120s)
+  var screens = List<Text>()
   tab = open_game()
-  tab.run_random_steps(40)
+  for control in [take_back_button(2), "Take back"] {
+    tab.reload()
+    player.play(tab, straight)
+    player.aim(tab, too_high)
+    tab.click("Send the cloud")
+    wait(1s)
+    expect tab.is_disabled(take_back_button(1))
+    tab.click("Skip ahead")
+    tab.click(control)
+    expect tally(tab) == "2 of 3 left, 1,000 sent: 227 drunk, 233 soaked in, 540 off the map"
+    screens.push(tab.screen())
+  }
+
+  expect screens[0] == screens[1]
+}
+
+test "a flood can turn into a win, and Start over then takes the clouds that remain" {
+  set_time_limit(120s)
+  tab = after_playing(first_rain, [straight, to_alma])
+  expect tab.count(css(".gauge.flooded")) == 1 and stars(tab, first_rain) == ""
+  tab.click(take_back_button(1))
+  expect tally(tab) == "2 of 3 left, 1,000 sent: 368 drunk, 284 soaked in, 348 off the map"
+  expect stars(tab, first_rain) == "★★★"
+  tab.click("Start over")
+  expect tally(tab) == "3 of 3 left, 0 sent: 0 drunk, 0 soaked in, 0 off the map"
+  expect readings(tab) == ["64°", "30%", "1,500 m"] and tab.count(css(".gone")) == 2
 }
 
 test "a stray arrow key on the levels doesn't cost a level that's half played" {

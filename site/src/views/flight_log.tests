@@ -1,7 +1,7 @@
 import test_tabs { BrowserTab, css, wait }
 import ../player {
-  add_entries, after_playing, aim, entry_names, message, open_game, open_level, play, play_by_keys,
-  readings, standings, stars, take_back_button, totals,
+  add_entries, after_playing, aim, entry_names, message, open_game, open_level, open_touch_screen,
+  play, play_by_keys, readings, standings, stars, take_back_button, tally, totals,
 }
 import ../rules/cloud { Shot }
 import ../samples {
@@ -155,6 +155,102 @@ test "a level's log outlasts its win, but not a reload" {
   expect stars(tab, first_rain) == "★★★"
 }
 
+test "clouds that move up twice show where they are now, and where they were logged" {
+  set_time_limit(120s)
+  tab = after_playing(crosswind, [too_high, too_high, to_dalia, to_elio])
+  expect tab.texts(css(".reward .earned")) == ["★"]
+  for entry in [1, 2] { tab.click(take_back_button(entry)) }
+  expect message(tab) == "The desert is in flower, with 2 clouds."
+  expect tab.texts(css(".reward .earned")) == ["★★★"] and totals(tab) == ["185", "185"]
+  expect tab.texts(css(".entry:not(.gone) :is(.name, .which, .moved)")) == [
+    "Entry 4", "Cloud 2 of this game", "Logged as cloud 4",
+    "Entry 3", "Cloud 1 of this game", "Logged as cloud 3",
+  ]
+  expect tab.count(css(".change")) == 0
+}
+
+test "a cloud that now falls on dry ground says so, and its entry's figures stay" {
+  set_time_limit(120s)
+  tab = after_playing(first_rain, [straight, straight])
+  figures = css(".entry:first-child :is(.share > :not(:last-child), .places)")
+  logged = tab.texts(figures)
+  expect logged[2] == "drank 288" and tab.count(css(".change")) == 0
+  expect standings(tab, 2) == ["flowering"]
+  tab.click(take_back_button(1))
+  expect tally(tab) == "2 of 3 left, 1,000 sent: 227 drunk, 233 soaked in, 540 off the map"
+  expect tab.texts(figures) == logged
+  expect standings(tab, 2) == ["73 short"]
+  expect message(tab) == "Alma drank 227 from that cloud."
+  note = "Now, on drier ground: Alma drank 227, 233 soaked in, 479 ran off."
+  expect tab.texts(css(".change")) == [note]
+
+  // The next cloud's entry starts from the game as it is now.
+  play(tab, straight)
+  expect tab.texts(figures) == logged and tab.texts(css(".change")) == [note]
+  expect standings(tab, 3) == ["flowering"]
+  expect tab.texts(css(".which"))[..2] == ["Cloud 2 of this game", "Cloud 1 of this game"]
+  tab.click("Start over")
+  expect tab.count(css(".change, .moved")) == 0
+}
+
+test "an entry doesn't call a cactus flowering once the cloud that watered it has gone" {
+  set_time_limit(120s)
+  tab = after_playing(monsoon, [to_juana, Shot { heading: 30, push: 40, height: 1600 }])
+  expect standings(tab, 2) == ["200 short", "flowering", "flowering"]
+  tab.click(take_back_button(1))
+  expect standings(tab, 2) == ["200 short", "flowering", "440 short"]
+  expect tab.count(css(".entry:first-child .flowering")) == 1 and tab.count(css(".change")) == 0
+  expect standings(tab, 1) == ["200 short", "250 short", "flowering"]
+}
+
+test "an entry counts no later cloud, and goes back to what was logged when it leaves the game" {
+  set_time_limit(120s)
+  tab = after_playing(crosswind, [
+    Shot { heading: 120, push: 100, height: 1600 },
+    Shot { heading: 140, push: 100, height: 1200 },
+  ])
+  expect standings(tab, 2) == ["140 short", "26 over"]
+  tab.click(take_back_button(1))
+  expect standings(tab, 2) == ["140 short", "48 short"]
+  play(tab, to_dalia)
+  expect standings(tab, 3) == ["flowering", "48 short"]
+  expect standings(tab, 2) == ["140 short", "48 short"]
+  tab.click("Start over")
+  expect standings(tab, 2) == ["140 short", "26 over"]
+  expect standings(tab, 3) == ["flowering", "48 short"]
+}
+
+test "only an entry's standings follow the game, and its other figures stay as logged" {
+  set_time_limit(120s)
+  tab = after_playing(first_rain, [
+    Shot { heading: 100, push: 40, height: 1500 },
+    Shot { heading: 70, push: 50, height: 1300 },
+  ])
+  expect tab.count(css(".reward")) == 1 and standings(tab, 2) == ["flowering"]
+  tab.click(take_back_button(1))
+  expect totals(tab) == ["271"]
+  expect tab.texts(css(".entry:first-child .share > *"))
+    == ["Alma", "360 on slopes", "drank 293", "29 short"]
+  expect tab.texts(css(".change"))
+    == ["Now, on drier ground: Alma drank 271, 309 soaked in, 420 ran off."]
+}
+
+test "an entry's standings hold still while a later cloud's water is drunk" {
+  set_time_limit(120s)
+  tab = after_playing(first_rain, [straight])
+  tab.click("Send the cloud")
+  var seen = totals(tab)
+  for _ in 0..40 {
+    wait(250ms)
+    seen += totals(tab)
+    expect standings(tab, 1) == ["73 short"]
+  }
+
+  expect tab.is_disabled("Skip ahead") and entry_names(tab) == ["Entry 2", "Entry 1"]
+  expect seen.first() == "227" and seen.last() == "515"
+  expect seen == seen.sorted() and Set.of(seen).size > 2
+}
+
 fn selected(tab: BrowserTab) -> List<Text> { tab.texts(css(".entry:has(:checked).selected .name")) }
 
 // All that the page shows of the water, the clouds left and the stars.
@@ -250,32 +346,28 @@ test "the keys bring a whole entry into view, and each level's entries keep thei
   expect tab.texts(css(".share > *")) == ["Alma", "294 on slopes", "drank 227", "73 short"]
 }
 
-test "clouds that move up twice show where they are now, and where they were logged" {
+test "the keys reach the button, and keep their place when it goes" {
   set_time_limit(120s)
-  tab = after_playing(crosswind, [too_high, too_high, to_dalia, to_elio])
-  expect tab.texts(css(".reward .earned")) == ["★"]
-  for entry in [1, 2] { tab.click(take_back_button(entry)) }
-  expect message(tab) == "The desert is in flower, with 2 clouds."
-  expect tab.texts(css(".reward .earned")) == ["★★★"] and totals(tab) == ["185", "185"]
-  expect tab.texts(css(".entry:not(.gone) :is(.name, .which, .moved)")) == [
-    "Entry 4", "Cloud 2 of this game", "Logged as cloud 4",
-    "Entry 3", "Cloud 1 of this game", "Logged as cloud 3",
-  ]
-  expect tab.count(css(".change")) == 0
+  tab = after_playing(first_rain, [straight, too_high, too_high])
+  tab.resize(1280, 800)
+  expect tab.bounding_box(css(".map")).width == 960.0
+  tab.focus("Entry 3")
+  for key in ["tab", "tab"] { tab.press(key) }
+  expect tab.is_focused(take_back_button(2))
+  tab.press("enter")
+  expect tab.texts(css(".gone .name")) == ["Entry 2"] and tab.is_focused(css(".gone"))
+  for key in ["tab", "tab", "tab", "space"] { tab.press(key) }
+  expect tab.texts(css(".gone .name")) == ["Entry 2", "Entry 1"]
+  controls = tab.bounding_box(css(".controls"))
+  expect controls.y >= 0.0 and tab.bounding_box(css(".map")).width == 960.0
 }
 
-test "an entry's standings hold still while a later cloud's water is drunk" {
+test "a finger can take a cloud back" {
   set_time_limit(120s)
-  tab = after_playing(first_rain, [straight])
-  tab.click("Send the cloud")
-  var seen = totals(tab)
-  for _ in 0..40 {
-    wait(250ms)
-    seen += totals(tab)
-    expect standings(tab, 1) == ["73 short"]
-  }
-
-  expect tab.is_disabled("Skip ahead") and entry_names(tab) == ["Entry 2", "Entry 1"]
-  expect seen.first() == "227" and seen.last() == "515"
-  expect seen == seen.sorted() and Set.of(seen).size > 2
+  tab = open_touch_screen(390, 800)
+  for shot in [too_high, straight] { play(tab, shot) }
+  expect tab.bounding_box(take_back_button(1)).height >= 32.0
+  tab.tap(take_back_button(1))
+  expect tally(tab) == "2 of 3 left, 1,000 sent: 227 drunk, 233 soaked in, 540 off the map"
+  expect not tab.overflows_horizontally(css("html"))
 }
