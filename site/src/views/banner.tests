@@ -1,5 +1,5 @@
 import test_tabs { css }
-import ../player { after_playing }
+import ../player { after_playing, open_game, open_level }
 import ../rules/cloud { Shot }
 import ../samples { monsoon }
 
@@ -13,4 +13,11 @@ test "the banner names all three cactuses that drank, and the entry has the rest
   expect tab.texts(css(".share > :nth-child(2)"))
     == ["207 on slopes", "475 on slopes", "93 on slopes"]
   expect tab.texts(css(".places")) == ["388 soaked in, 91 ran off, 0 carried off"]
+}
+
+test "the vanes show how the wind turns" {
+  set_time_limit(120s)
+  tab = open_game()
+  open_level(tab, monsoon)
+  expect tab.texts(css(".vane")) == ["Wind at sea 58°", "Inland 127°"]
 }

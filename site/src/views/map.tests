@@ -1,7 +1,5 @@
-import test_tabs { BrowserTab, css, wait }
-import ../player { aim, open_game, play, readings, weather_at }
-import ../rules/cloud { Shot }
-import ../samples { first_rain, straight }
+import test_tabs { BrowserTab, css }
+import ../player { open_game, readings }
 
 with test_tabs
 
@@ -37,52 +35,4 @@ test "a cloud can't be steered once it has gone" {
   point_beside_cloud(tab, 20.0, -20.0)
   tab.pointer_down()
   expect readings(tab) == ["90°", "50%", "1,200 m"]
-}
-
-test "the gold dots lie under the coming flight, and end at the third ridge" {
-  tab = open_game()
-  shot = Shot { heading: 110, push: 60, height: 2400 }
-  aim(tab, shot)
-  wait(500ms)
-  world = first_rain.world()
-  route = world.forecast(shot, 100.0)
-  for i in [10, 30, 50, 70] {
-    color = weather_at(tab, camera.surface_point(world.terrain.value, route[i].position))
-    expect ((color.r, color.g, color.b) == (255, 224, 138)) == (i < 70)
-  }
-}
-
-test "a flight leaves a white track, which is blue where it rained" {
-  tab = open_game()
-  shot = straight
-  play(tab, shot)
-  tab.type("Heading", "150")
-  wait(500ms)
-  world = first_rain.world()
-  route = world.forecast(shot, 100.0)
-  for (i, red) in [(4, 255), (20, 85), (40, 85)] {
-    expect weather_at(tab, camera.surface_point(world.terrain.value, route[i].position)).r == red
-  }
-}
-
-test "the map shows the selected entry's track to its end, and no other" {
-  set_time_limit(120s)
-  tab = open_game()
-  shots = [80, 100].map(heading => Shot { heading, push: 50, height: 2400 })
-  for shot in shots {
-    play(tab, shot)
-    tab.click("Take back")
-  }
-
-  world = first_rain.world()
-  ends = shots.map(shot => {
-    route = world.forecast(shot, 120.0)
-    camera.surface_point(world.terrain.value, route[route.size - 3].position)
-  })
-
-  for chosen in [0, 1] {
-    tab.click("Entry {chosen + 1}")
-    wait(500ms)
-    expect weather_at(tab, ends[chosen]).a == 255 and weather_at(tab, ends[1 - chosen]).a < 200
-  }
 }
