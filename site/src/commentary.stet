@@ -1,10 +1,11 @@
-// The sentence that tells the player what just happened, and what to try next.
+// The words for what a cloud did: the banner's message, and the sentences in its entry.
 import ./rules/cactus { Cactus }
 import ./rules/flight { Report }
 import ./rules/game { Game }
+import ./rules/visit { Present }
 
-// `latest` is the game's last cloud whose water has stopped. There's nothing to say before the
-// first is sent.
+// Tells the player what just happened, and what to try next. `latest` is the game's last cloud
+// whose water has stopped. There's nothing to say before the first is sent.
 pub fn describe(now: Game, latest: Report?) -> Text? {
   match now.phase() {
     :drifting => "The cloud is on its way."
@@ -24,6 +25,29 @@ fn deliveries(cactuses: [Cactus], report: Report) -> Text {
   }
 
   "{parts.join(" and ")} from that cloud."
+}
+
+pub fn which_cloud(present: Present) -> Text {
+  place = present.report.cloud
+  if present.is_in_game {
+    "Cloud {place} of this game"
+  } else {
+    "Cloud {place}, no longer in the game"
+  }
+}
+
+pub fn standing(cactus: Cactus, total: Int) -> Text {
+  match cactus.stage(total) {
+    :waiting | :swelling => "{(cactus.thirst - total).with_commas()} short"
+    :flowering => "flowering"
+    :flooded => "{(total - cactus.limit).with_commas()} over"
+  }
+}
+
+// Where the water went that no cactus drank.
+pub fn other_places(report: Report) -> Text {
+  "{report.soaked_in.with_commas()} soaked in, {report.ran_off.with_commas()} ran off, "
+    + "{report.carried_off.with_commas()} carried off"
 }
 
 // Returns none if a cactus drank.

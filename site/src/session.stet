@@ -3,9 +3,8 @@ import ./levels
 import ./picture/survey { Survey }
 import ./progress
 import ./rules/cloud { Shot }
-import ./rules/flight { Report }
 import ./rules/log { Entry }
-import ./rules/visit { Visit }
+import ./rules/visit { Present, Visit }
 
 const milliseconds_per_tick = 50.0
 const opening_shot = Shot { heading: 90, push: 50, height: 1200 }
@@ -48,9 +47,7 @@ pub live next_level: Int? = if @level_index + 1 < levels.all.size {
 // The page shows the open level's title and par beside the game, so the two have to agree.
 tested claim @world.title == @level.title and @world.cactuses == @level.cactuses
 
-pub fn present_report(number: Int) -> Report? { @current.present_report(number) }
-
-pub fn totals_after(entry: Entry) -> List<Int> { @current.totals_after(entry) }
+pub fn present(entry: Entry) -> Present { @current.present(entry) }
 
 pub fn open_level(index: Int) {
   if index == @level_index { return }

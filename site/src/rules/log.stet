@@ -54,6 +54,9 @@ pub fn FlightLog.entry(self, number: Int) -> read Entry? {
   @entries.first_where(entry => entry.number == number)
 }
 
+// The entry of the game's last cloud whose water has stopped.
+pub fn FlightLog.latest_in_game(self) -> read Entry? { @entry(try @in_game.last()) }
+
 pub fn FlightLog.selected_track(self) -> List<Waypoint> {
   number = @selected else return []
   entry = @entry(number) else panic("the selected entry is always in the log")

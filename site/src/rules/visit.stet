@@ -23,39 +23,31 @@ pub fn Visit.new(take world: World, shot: Shot) -> Visit {
   Visit { flight: Flight(world), attempt: Attempt(world, shot), log: FlightLog() }
 }
 
-// What an entry's cloud adds to the game as it is now, if it's in the game. That can differ from
-// the entry once an earlier cloud has been taken back.
-pub fn Visit.present_report(self, number: Int) -> Report? {
-  claim (result is none) == not @log.in_game.has(number)
-  claim every index, each in @log.in_game {
-    if each == number and result is some(report) {
-      report.matches(@attempt.turns[index], @attempt.game_after(index))
-    }
-  }
+// An entry as things now stand. Its report gives its cloud's place, its water and the totals that
+// its standings go by. Those can differ from what was logged, once an earlier cloud is taken back.
+pub data Present { is_in_game: Bool, report: Report }
 
-  index = try @log.in_game.find(number)
-  entry = @log.entry(number) else panic("each cloud of the game has its entry")
-  entry.report.restated(@attempt.turns[index], @attempt.game_after(index))
-}
+pub fn Visit.present(self, entry: Entry) -> Present {
+  claim result.is_in_game == @log.in_game.has(entry.number)
+  claim if not result.is_in_game { identical(result.report, entry.report) }
 
-// Each cactus's total, by which an entry says how it stands.
-pub fn Visit.totals_after(self, entry: Entry) -> List<Int> {
   // An entry in the game counts its own cloud and the ones before it, in the game as it now is.
   claim every index, number in @log.in_game {
-    if number == entry.number { result == @attempt.game_after(index).ground.drunk }
-  }
-
-  claim if not @log.in_game.has(entry.number) {
-    result == entry.report.shares.map(share => share.total)
+    if number == entry.number {
+      result.report.cloud == index + 1
+        and result.report.matches(@attempt.turns[index], @attempt.game_after(index))
+    }
   }
 
   // Once the water is still, the latest cloud's entry never contradicts a gauge.
   claim if not @attempt.game.is_moving() and @log.in_game.last() == some(entry.number) {
-    result == @attempt.game.ground.drunk
+    result.report.shares.map(share => share.total) == @attempt.game.ground.drunk
   }
 
-  index = @log.in_game.find(entry.number) else return entry.report.shares.map(share => share.total)
-  @attempt.game_after(index).ground.drunk
+  index = @log.in_game.find(entry.number)
+    else return Present { is_in_game: false, report: entry.report }
+  report = entry.report.restated(@attempt.turns[index], @attempt.game_after(index))
+  Present { is_in_game: true, report }
 }
 
 pub fn Visit.aim(edit self, wanted: Shot) { @attempt.aim(wanted) }

@@ -100,8 +100,7 @@ test "the log has an entry for just the clouds whose water stopped" (steps: Step
   // However the game was reached, each of its clouds adds what it would if they were sent by hand.
   for entry in entries {
     index = clouds.find(some(entry.number)) else {
-      expect played.present_report(entry.number) is none
-      expect played.totals_after(entry) == entry.report.shares.map(share => share.total)
+      expect played.present(entry) == Present { is_in_game: false, report: entry.report }
       continue
     }
 
@@ -112,7 +111,6 @@ test "the log has an entry for just the clouds whose water stopped" (steps: Step
     }
 
     by_hand = replayed(before, land, entry.report.shot)
-    expect played.present_report(entry.number) == by_hand
-    expect played.totals_after(entry) == by_hand.shares.map(share => share.total)
+    expect played.present(entry) == Present { is_in_game: true, report: by_hand }
   }
 }

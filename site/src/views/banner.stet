@@ -6,12 +6,7 @@ import ../session
 import ./level_picker { Stars }
 import ./shield
 
-live latest = if session.log.in_game.last() is some(number) {
-  session.present_report(number)
-} else {
-  none
-}
-
+live latest = session.log.latest_in_game().map(entry => session.present(entry).report)
 live message = commentary.describe(session.game, @latest) else session.level.advice
 
 pub view Banner() {
