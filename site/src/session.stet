@@ -3,6 +3,7 @@ import ./levels
 import ./picture/survey { Survey }
 import ./progress
 import ./rules/cloud { Shot }
+import ./rules/game { Waypoint }
 import ./rules/log { Entry }
 import ./rules/visit { Present, Visit }
 
@@ -21,8 +22,23 @@ pub live turns = @current.attempt.turns
 pub live log = @current.log
 pub var land = Frozen.of(Survey(@game.world))
 
-// The track on show is the cloud's own while its water moves, and otherwise the selected entry's.
-pub live trail = if @game.is_moving() { @current.flight.track } else { @log.selected_track() }
+// Whose track the map and the side view show, besides any forecast.
+pub type OnShow = moving_cloud | entry(Int) | nothing
+
+// The selected entry gives way to a cloud whose water is moving.
+pub live on_show: OnShow = if @game.is_moving() {
+  :moving_cloud
+} else if @log.selected is some(number) {
+  :entry(number)
+} else {
+  :nothing
+}
+
+pub live trail: List<Waypoint> = match @on_show {
+  :moving_cloud => @current.flight.track
+  :entry(_) => @log.selected_track()
+  :nothing => []
+}
 
 // The levels that the player has left, by their indexes.
 var waiting = Map<Int, Visit>()

@@ -72,7 +72,7 @@ pub view Landscape() {
 view Key() {
   <div class="map-key">
     if session.is_aiming { <span><i class="forecast"></i>"Forecast"</span> }
-    if not session.game.is_moving() and session.log.selected is some(number) {
+    if session.on_show is :entry(number) {
       <span><i class="flown"></i>"Entry {number}"</span>
     }
     if session.trail.any(waypoint => waypoint.rain > 0) {

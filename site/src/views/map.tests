@@ -1,5 +1,6 @@
-import test_tabs { BrowserTab, css }
-import ../player { open_game, readings }
+import test_tabs { BrowserTab, css, wait }
+import ../player { open_game, play, readings }
+import ../samples { too_high }
 
 with test_tabs
 
@@ -35,4 +36,22 @@ test "a cloud can't be steered once it has gone" {
   point_beside_cloud(tab, 20.0, -20.0)
   tab.pointer_down()
   expect readings(tab) == ["90°", "50%", "1,200 m"]
+}
+
+test "the key names an entry only while its track is on show" {
+  set_time_limit(120s)
+  tab = open_game()
+  key = css(".map-key span")
+
+  // This cloud has rained, and leaves no entry.
+  tab.click("Send the cloud")
+  wait(4s)
+  expect tab.texts(key).has("Rain")
+  tab.click("Take back")
+  expect tab.texts(key) == ["Forecast"]
+
+  play(tab, too_high)
+  expect tab.texts(key) == ["Forecast", "Entry 1"]
+  tab.click("Send the cloud")
+  expect tab.texts(key).is_empty()
 }

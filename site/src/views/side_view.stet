@@ -12,9 +12,6 @@ const top = 3200
 // The forecast's plot is cut off a little past its end when it has to share the room.
 const forecast_width = session.forecast_column + 2.0
 
-// A cloud whose water is moving has the view to itself.
-live entry: Int? = if session.game.is_moving() { none } else { session.log.selected }
-
 pub view SideView() {
   <section class="side-view">
     <div class="caption">
@@ -28,18 +25,18 @@ pub view SideView() {
     <div class="plots">
       <span class="mark" style.bottom="{100 * 1000 / top}%">"1,000 m"</span>
       <span class="mark" style.bottom="{100 * 2000 / top}%">"2,000 m"</span>
-      if @entry is some(number) {
-        <Plot kind={:remembered} name="Entry {number}" route={session.trail}/>
+      match session.on_show {
+        :moving_cloud => <Plot kind={:moving} name="This cloud" route={session.trail}/>
+        :entry(number) => <Plot kind={:remembered} name="Entry {number}" route={session.trail}/>
+        :nothing => {}
       }
       if session.is_aiming {
         <Plot
           kind={:forecast}
           name="Forecast"
           route={session.forecast}
-          width={if @entry is none { camera.last_column } else { forecast_width }}
+          width={if session.on_show == :nothing { camera.last_column } else { forecast_width }}
         />
-      } else if session.game.is_moving() {
-        <Plot kind={:moving} name="This cloud" route={session.trail}/>
       }
     </div>
   </section>
