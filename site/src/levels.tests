@@ -67,11 +67,11 @@ test "every flight comes to an end, across the range of the controls" {
   }
 }
 
-test "the catchments that are drawn agree with where water really runs" {
+test "the slopes that are drawn agree with where water really runs" {
   set_time_limit(120s)
   world = all[each(0..all.size)].world()
   terrain = world.terrain.value
-  owners = drainage.catchments(drainage.reaches(terrain), world.cactuses)
+  owners = drainage.slope_owners(drainage.reaches(terrain), world.cactuses)
   for cell in grid.all_cells().filter(cell => cell.column % 9 == 4 and cell.row % 9 == 4) {
     owner = owners[cell.index()]
 

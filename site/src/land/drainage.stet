@@ -19,8 +19,9 @@ pub fn reaches(terrain: Terrain) -> List<Reach> {
   found.reversed()
 }
 
-// Returns, for each cell, the index of the cactus that its runoff heads for, if there is one.
-pub fn catchments(channels: [Reach], cactuses: [Cactus]) -> List<Int?> {
+// Returns, for each cell, the index of the cactus whose slopes it's on, if there is one. The log
+// counts rain by `slopes.owner`, which is written apart from this so that each checks the other.
+pub fn slope_owners(channels: [Reach], cactuses: [Cactus]) -> List<Int?> {
   var owners: List<Int?> =
     grid.all_cells().map(cell => cactuses.find_where(cactus => cactus.has_roots_in(cell)))
   for reach in channels {

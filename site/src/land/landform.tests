@@ -16,11 +16,11 @@ test "a pass lowers its own stretch of a ridge" {
   expect ridge.height_at(Vector { x: 60.0, y: 50.0 }) == 0.0
 }
 
-test "a catchment is the ground that drains to a cactus, less what another takes first" {
+test "a cactus's slopes are the ground that drains to it, less what another takes first" {
   slope = Terrain.shaped(cell => 1200 - 10 * cell.column)
   cactuses =
     [20, 50].map(column => Cactus { name: "", cell: Cell { column, row: 9 }, thirst: 1, limit: 1 })
-  owners = drainage.catchments(drainage.reaches(slope), cactuses)
+  owners = drainage.slope_owners(drainage.reaches(slope), cactuses)
 
   // Each is three rows wide. The first has columns 1 to 21, and the second has 22 to 51.
   expect (owners.count(owner => owner == 0), owners.count(owner => owner == 1)) == (3 * 21, 3 * 30)

@@ -63,7 +63,7 @@ fn draw_facet(pen: Pen, terrain: Terrain, land: Survey, corners: [Cell]) {
   paint.stroke(pen, color.css(), 0.7)
 }
 
-// Draws the piece of a catchment's border that crosses a facet, if any does.
+// Draws the border of a cactus's slopes, where that crosses a facet.
 fn draw_divide(pen: Pen, land: Survey, corners: [Cell]) {
   owner = corners.filter_map(corner => land.owner(corner)).max() else return
   var crossings = List<Vector>()

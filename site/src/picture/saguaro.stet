@@ -6,7 +6,7 @@ import ../rules/grid { Vector, xy }
 import ./camera
 import ./paint { Color, Pen, hex }
 
-// Each cactus of a level has its own color, for its flowers, its catchment and its gauge.
+// Each cactus of a level has its own color, for its flowers, its slopes and its gauge.
 const colors = [0xff6fae, 0xa88cff, 0x3fe0c0]
 
 pub fn color(index: Int) -> Color { hex(colors[index % colors.size]) }

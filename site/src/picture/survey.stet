@@ -19,7 +19,7 @@ pub fn Survey.new(world: World) -> Survey {
   Survey {
     hidden: find_hidden(points),
     points,
-    owners: drainage.catchments(reaches, world.cactuses),
+    owners: drainage.slope_owners(reaches, world.cactuses),
     reaches,
   }
 }

@@ -72,7 +72,7 @@ test "a later cloud loses the help of the ground that an earlier one dampened" {
   var played = by_hand(first_rain.world(), [straight, straight])
   expect played.game.ground.drunk == [227 + 288]
   played.take_back_cloud(0)
-  expect played.game.ground.drunk == [227] and played.game.ledger().in_sand == 233
+  expect played.game.ground.drunk == [227] and played.game.ledger().soaked_in == 233
 }
 
 // Shots from all over would seldom share any ground, so these are near a level's solution.

@@ -51,8 +51,8 @@ pub spec fn Flight.accounts_for(self, before: Game, now: Game) -> Bool {
   @landed.size == cactuses.size
     and was.drunk.size == cactuses.size
     and ground.damp.size >= was.damp.size
-    and ground.run_off >= was.run_off
-    and now.blown_away >= before.blown_away
+    and ground.ran_off >= was.ran_off
+    and now.carried_off >= before.carried_off
     and @landed.sum() <= ground.held() - was.held() + on_any_slopes(terrain, cactuses, ground.drops)
     and every i in 0..cactuses.size {
       ground.drunk[i] >= was.drunk[i]
@@ -93,9 +93,9 @@ pub spec fn Report.matches(self, turn: Turn, now: Game) -> Bool {
   (was, ledger) = (turn.before.ledger(), now.ledger())
   @shot == turn.shot
     and @cloud == now.sent
-    and @soaked_in == ledger.in_sand - was.in_sand
+    and @soaked_in == ledger.soaked_in - was.soaked_in
     and @ran_off + @carried_off == ledger.off_map - was.off_map
-    and @carried_off == now.blown_away - turn.before.blown_away
+    and @carried_off == now.carried_off - turn.before.carried_off
     and @shares.sum(share => share.drunk) == ledger.in_cactuses - was.in_cactuses
     and @shares.size == now.ground.drunk.size
     and @shares.size == turn.before.ground.drunk.size
@@ -143,8 +143,8 @@ fn Flight.tally(self, turn: Turn, now: Game) -> Report {
       total: now.ground.drunk[i],
     }),
     soaked_in: now.ground.damp.size - before.ground.damp.size,
-    ran_off: now.ground.run_off - before.ground.run_off,
-    carried_off: now.blown_away - before.blown_away,
+    ran_off: now.ground.ran_off - before.ground.ran_off,
+    carried_off: now.carried_off - before.carried_off,
   }
 }
 

@@ -23,7 +23,8 @@ pub fn Waypoint.below(self) -> Cell {
   @position.cell() else panic("a waypoint is always over the map")
 }
 
-pub data Ledger { in_cloud: Int, on_ground: Int, in_sand: Int, in_cactuses: Int, off_map: Int }
+// `off_map` is the water that ran off, and the water that was carried off.
+pub data Ledger { in_cloud: Int, on_ground: Int, soaked_in: Int, in_cactuses: Int, off_map: Int }
 
 pub type Phase = aiming | drifting | draining | won | flooded | out_of_clouds
 
@@ -32,11 +33,12 @@ pub type Game {
   pub readonly sent: Int = 0,
   pub readonly cloud: Cloud? = none,
   pub readonly ground: Ground,
-  pub readonly blown_away: Int = 0,
+  // What clouds still held when they crossed an edge.
+  pub readonly carried_off: Int = 0,
 }
   // Every unit that was sent is in the cloud, has landed, or was carried off the map.
-  claim @sent * full_load == (@cloud?.water() else 0) + @ground.total() + @blown_away
-  claim @blown_away >= 0
+  claim @sent * full_load == (@cloud?.water() else 0) + @ground.total() + @carried_off
+  claim @carried_off >= 0
   claim if @cloud is some(aloft) { aloft.water() > 0 }
   claim 0 <= @sent <= @world.cloud_count
   claim @ground.drunk.size == @world.cactuses.size
@@ -51,7 +53,7 @@ pub fn Game.ledger(self) -> Ledger {
   spec parts = [
     result.in_cloud,
     result.on_ground,
-    result.in_sand,
+    result.soaked_in,
     result.in_cactuses,
     result.off_map,
   ]
@@ -61,16 +63,16 @@ pub fn Game.ledger(self) -> Ledger {
   // Each figure counts the water in its own place.
   claim result.in_cloud == (@cloud.map(aloft => aloft.vapor + aloft.droplets) else 0)
   claim result.on_ground == @ground.drops.size
-  claim result.in_sand == @ground.damp.size
+  claim result.soaked_in == @ground.damp.size
   claim result.in_cactuses == @ground.drunk.sum()
-  claim result.off_map == @ground.run_off + @blown_away
+  claim result.off_map == @ground.ran_off + @carried_off
 
   Ledger {
     in_cloud: @cloud?.water() else 0,
     on_ground: @ground.drops.size,
-    in_sand: @ground.damp.size,
+    soaked_in: @ground.damp.size,
     in_cactuses: @ground.drunk.sum(),
-    off_map: @ground.run_off + @blown_away,
+    off_map: @ground.ran_off + @carried_off,
   }
 }
 
@@ -152,10 +154,10 @@ pub fn Game.tick(edit self) -> Waypoint? {
       }
   }
 
-  claim @blown_away
-    == old @blown_away + if result is none { (old @cloud)?.water() else 0 } else { 0 }
+  claim @carried_off
+    == old @carried_off + if result is none { (old @cloud)?.water() else 0 } else { 0 }
 
-  // The cloud takes one step. Its water is blown away only if that step crosses an edge.
+  // The cloud takes one step. Its water is carried off only if that step crosses an edge.
   claim match (old @cloud, result) {
     (some(before), some(waypoint)) => has_flown(@world, before, waypoint, @cloud)
     (some(before), none) => before.next_position(@world.wind).cell() is none and @cloud is none
@@ -173,7 +175,7 @@ pub fn Game.tick(edit self) -> Waypoint? {
   behind = drifting.position.cell() else panic("a cloud is always over the map")
   drifting.drift(@world.wind)
   below = drifting.position.cell() else {
-    @blown_away += drifting.water()
+    @carried_off += drifting.water()
     return none
   }
 

@@ -15,10 +15,10 @@ fn played(world: World, shots: [Shot]) -> Game {
 
 // The cloud's first tick takes it over the lip of the cliff, which lifts it from 1000 m to 1290 m,
 // for 290 units. Fourteen drops of the first shower land on that lip, and run back to the sea.
-test "rain on a far mountain runs to the cactus, and the rest blows away" {
+test "rain on a far mountain runs to the cactus, and the rest is carried off" {
   game = played(trough(270, 290), [low])
   expect game.ledger()
-    == Ledger { in_cloud: 0, on_ground: 0, in_sand: 0, in_cactuses: 276, off_map: 14 + 710 }
+    == Ledger { in_cloud: 0, on_ground: 0, soaked_in: 0, in_cactuses: 276, off_map: 14 + 710 }
   expect game.phase() == :won
 }
 
@@ -28,7 +28,7 @@ test "the ledger tells the water in the cloud from the rain on the ground" {
   game.send(low)
   _ = game.tick()
   expect game.ledger()
-    == Ledger { in_cloud: 958, on_ground: 42, in_sand: 0, in_cactuses: 0, off_map: 0 }
+    == Ledger { in_cloud: 958, on_ground: 42, soaked_in: 0, in_cactuses: 0, off_map: 0 }
 }
 
 test "runoff moves one cell at each tick" {

@@ -14,9 +14,10 @@ pub type Ground {
   pub readonly damp: Set<Cell> = Set(),
   // What each cactus has drunk, in the order of the cactuses.
   pub readonly drunk: List<Int>,
-  pub readonly run_off: Int = 0,
+  // What has reached the sea or an edge.
+  pub readonly ran_off: Int = 0,
 }
-  claim @run_off >= 0 and every units in @drunk { units >= 0 }
+  claim @ran_off >= 0 and every units in @drunk { units >= 0 }
 
 pub fn Ground.new(cactus_count: Size) -> Ground {
   claim result.total() == 0 and result.drunk.size == cactus_count
@@ -25,7 +26,7 @@ pub fn Ground.new(cactus_count: Size) -> Ground {
 }
 
 // All the water that has ever landed, wherever it is now.
-pub spec fn Ground.total(self) -> Int { @drops.size + @damp.size + @drunk.sum() + @run_off }
+pub spec fn Ground.total(self) -> Int { @drops.size + @damp.size + @drunk.sum() + @ran_off }
 
 // The water that roots and dry ground have taken.
 pub spec fn Ground.held(self) -> Int { @drunk.sum() + @damp.size }
@@ -87,7 +88,7 @@ pub fn Ground.flow(edit self, terrain: Terrain, cactuses: [Cactus]) {
     if cactuses.find_where(cactus => cactus.has_roots_in(cell)) is some(index) {
       @drunk[index] += 1
     } else if terrain.is_outlet(cell) {
-      @run_off += 1
+      @ran_off += 1
     } else if not terrain.is_rock(cell) and not @damp.has(cell) {
       @damp.add(cell)
     } else {
@@ -135,7 +136,7 @@ pub spec fn outlets_drained(
 ) -> Bool {
   leaving =
     before.drops.count(drop => terrain.is_outlet(drop.at) and not has_roots(cactuses, drop.at))
-  after.run_off == before.run_off + leaving
+  after.ran_off == before.ran_off + leaving
 }
 
 // Damp ground stayed damp. Dry ground became damp exactly where water lay on open ground below the
@@ -235,7 +236,7 @@ pub spec fn is_downhill(terrain: Terrain, drop: Drop) -> Bool {
   }
 }
 
-// The washes and catchments on the map are drawn along these same steps.
+// The washes and slopes on the map are drawn along these same steps.
 pub spec fn is_steepest(terrain: Terrain, drop: Drop) -> Bool {
   drop.at == (terrain.downhill(drop.from) else drop.from)
 }

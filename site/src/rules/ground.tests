@@ -21,7 +21,7 @@ fn fate(height: Elevation, column: Column, row: Row) -> Fate {
   var ground = Ground { drunk: [0], drops: [Drop { from: cell, at: cell }] }
   ground.flow(Terrain.shaped(_ => height), [ada])
   if ground.drunk[0] == 1 { return :drunk }
-  if ground.run_off == 1 { return :off_map }
+  if ground.ran_off == 1 { return :off_map }
   if ground.damp.has(cell) { :soaked } else { :running }
 }
 
@@ -57,12 +57,12 @@ test "rock sheds the rain, each cell of dry sand takes one unit, and the roots g
   ground = after_rain(slope(), Cell { column: 20, row: 11 }, 20)
 
   // The sand is columns 31 to 38, and the roots begin at 39.
-  expect (ground.damp.size, ground.drunk[0], ground.run_off, ground.drops.size) == (8, 12, 0, 0)
+  expect (ground.damp.size, ground.drunk[0], ground.ran_off, ground.drops.size) == (8, 12, 0, 0)
 }
 
 test "water that misses the roots runs off the map" {
   ground = after_rain(slope(), Cell { column: 20, row: 12 }, 100)
-  expect (ground.damp.size, ground.drunk[0], ground.run_off, ground.drops.size) == (88, 0, 12, 0)
+  expect (ground.damp.size, ground.drunk[0], ground.ran_off, ground.drops.size) == (88, 0, 12, 0)
 }
 
 test "a light shower soaks in before it gets anywhere" {

@@ -38,7 +38,7 @@ fn replayed(before: Game, land: Survey, shot: Shot) -> Report {
       drunk: game.ground.drunk[i] - before.ground.drunk[i],
       total: game.ground.drunk[i],
     }),
-    soaked_in: game.ledger().in_sand - before.ledger().in_sand,
+    soaked_in: game.ledger().soaked_in - before.ledger().soaked_in,
     ran_off: game.ledger().off_map - before.ledger().off_map - aboard,
     carried_off: aboard,
   }

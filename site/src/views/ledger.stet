@@ -7,7 +7,7 @@ table Place   | label: Str               | color: Literal {
   in_cloud    | "In the cloud"           | "#f2f5ff"
   on_ground   | "Running downhill"       | "#3aaef8"
   in_cactuses | "Drunk by cactuses"      | "#5cc47c"
-  in_sand     | "Soaked into the ground" | "#e2b070"
+  soaked_in   | "Soaked into the ground" | "#e2b070"
   off_map     | "Gone off the map"       | "#6f769f"
 }
 
@@ -16,7 +16,7 @@ fn units_in(ledger: Ledger, place: Place) -> Int {
     :in_cloud => ledger.in_cloud
     :on_ground => ledger.on_ground
     :in_cactuses => ledger.in_cactuses
-    :in_sand => ledger.in_sand
+    :soaked_in => ledger.soaked_in
     :off_map => ledger.off_map
   }
 }

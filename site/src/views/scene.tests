@@ -31,7 +31,7 @@ test "the sand that drains to a cactus is pinker than the sand that doesn't" {
   expect Int(upstream.g) - Int(upstream.b) < 35 and Int(downstream.g) - Int(downstream.b) > 45
 }
 
-test "another level has its own land, with a green catchment where the first had a pink one" {
+test "another level has its own land, with green slopes where the first had pink ones" {
   set_time_limit(120s)
   tab = open_game()
   map = tab.bounding_box(css(".land"))
