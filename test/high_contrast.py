@@ -67,15 +67,15 @@ def contrast(game, element):
 def check_a_win(game):
     for aim in [(90, 50, 2400), (90, 50, 2400), (64, 30, 1500)]:
         game.play(aim)
-    parts = [".fill", ".flown", ".rained", ".flight"] + [f".shares > :nth-child({n})" for n in [3, 4, 5]]
+    parts = [".fill", ".map-key .logged", ".rained", ".track"] + [f".shares > :nth-child({n})" for n in [3, 4, 5]]
     for theme in ["light", "dark"]:
         set_theme(game, theme)
         faint = [part for part in parts if contrast(game, f"all('{part}')[0]") < CLEAR]
         assert not faint, f"these don't show in the {theme} theme: {faint}"
         stars = game.run("all('.stars').map(stars => stars.textContent)")
         assert stars == ["★☆☆"] + ["☆☆☆"] * 5 + ["★☆☆"], f"the tabs and the banner show {stars}"
-        fill, track = game.run("['.fill', '.track'].map(part => all(part)[0].clientWidth)")
-        assert abs(fill - track * 368 / 750) <= 1, "Alma's gauge isn't filled to 368"
+        fill, bar = game.run("['.fill', '.bar'].map(part => all(part)[0].clientWidth)")
+        assert abs(fill - bar * 368 / 750) <= 1, "Alma's gauge isn't filled to 368"
 
 
 def check_every_mark(game):

@@ -118,7 +118,7 @@ expect [1, 2, 3, 4].map(clouds => crosswind.stars(clouds)) == [3, 3, 2, 1]
 // This shot's 36th step goes from column 47 to column 49, and the crest between them is 2,465 m.
 test "a fast cloud has to climb the crest that it crosses between two ticks" {
   set_time_limit(120s)
-  route = long_wash.world().forecast(Shot { heading: 110, push: 60, height: 1600 }, 70.0)
-  expect (route[34].below().column, route[35].below().column) == (47, 49)
-  expect route[35].altitude == 2565
+  track = long_wash.world().forecast(Shot { heading: 110, push: 60, height: 1600 }, 70.0)
+  expect (track[34].below().column, track[35].below().column) == (47, 49)
+  expect track[35].altitude == 2565
 }

@@ -51,7 +51,7 @@ test "leaving in the middle of a winning flight earns nothing, and starts the ot
   open_level(tab, crosswind)
   wait(2s)
   expect tab.is_visible("0 sent") and tab.is_visible("4 of 4 left") and tab.is_disabled("Take back")
-  expect readings(tab) == ["90°", "50%", "1,200 m"] and tab.count(css(".remembered .flight")) == 0
+  expect readings(tab) == ["90°", "50%", "1,200 m"] and tab.count(css(".plot.logged .track")) == 0
   expect tab.texts(css(".tag")) == ["Dalia", "Elio"] and player.stars(tab, first_rain) == ""
 }
 

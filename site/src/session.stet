@@ -34,7 +34,7 @@ pub live on_show: OnShow = if @game.is_moving() {
   :nothing
 }
 
-pub live trail: List<Waypoint> = match @on_show {
+pub live track: List<Waypoint> = match @on_show {
   :moving_cloud => @current.flight.track
   :entry(_) => @log.selected_track()
   :nothing => []

@@ -160,9 +160,9 @@ test "a stray arrow key on the levels doesn't cost a level that's half played" {
 
 type Moment = aimed | in_flight | rained | flooded | out_of_clouds
 
-// All that the page shows, and the flights that its side view draws.
+// All that the page shows, and the tracks that its side view draws.
 fn everything(tab: BrowserTab) -> (Text, Int, Int) {
-  (tab.screen(), tab.count(css(".flight")), tab.count(css(".rain")))
+  (tab.screen(), tab.count(css(".track")), tab.count(css(".rain")))
 }
 
 test "a level that isn't won is just as it was left, whatever is done in another meanwhile" {

@@ -57,22 +57,22 @@ pub fn draw_arrow(pen: Pen, start: Vector, shot: Shot) {
   paint.stroke(pen, dark_edge, 1.0)
 }
 
-pub fn draw_forecast(pen: Pen, terrain: Terrain, land: Survey, route: [Waypoint]) {
-  for waypoint in route { draw_dot(pen, terrain, land, waypoint, 2.7, gold) }
+pub fn draw_forecast(pen: Pen, terrain: Terrain, land: Survey, track: [Waypoint]) {
+  for waypoint in track { draw_dot(pen, terrain, land, waypoint, 2.7, gold) }
 }
 
-// A real flight is a white line, with a blue dot wherever it rained. More rain makes a larger dot.
-pub fn draw_trail(pen: Pen, terrain: Terrain, land: Survey, route: [Waypoint]) {
-  points = route.map(waypoint => camera.surface_point(terrain, waypoint.position))
+// A real track is a white line, with a blue dot wherever it rained. More rain makes a larger dot.
+pub fn draw_track(pen: Pen, terrain: Terrain, land: Survey, track: [Waypoint]) {
+  points = track.map(waypoint => camera.surface_point(terrain, waypoint.position))
   for (color, width) in [(dark_edge, 4.6), ("white", 2.8)] {
-    for i in 1..route.size {
-      if land.is_hidden(route[i].below()) { pen.global_alpha = 0.3 }
+    for i in 1..track.size {
+      if land.is_hidden(track[i].below()) { pen.global_alpha = 0.3 }
       paint.line(pen, points[i - 1..=i], color, width)
       pen.global_alpha = 1
     }
   }
 
-  for waypoint in route {
+  for waypoint in track {
     if waypoint.rain == 0 { continue }
     draw_dot(pen, terrain, land, waypoint, 3.0 + 0.6 * F64(waypoint.rain).sqrt(), "#55bcff")
   }

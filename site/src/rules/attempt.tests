@@ -6,13 +6,13 @@ type Step = aim(Shot) | send | tick | skip_ahead | take_back | start_over
 type Steps = List<Step> where it.size <= 16
 
 // A cloud that hasn't been taken back, and how many ticks have followed it.
-data Flight { shot: Shot, ticks: Int = 0 }
+data SentCloud { shot: Shot, ticks: Int = 0 }
 
-fn replayed(world: World, flights: [Flight]) -> Game {
+fn replayed(world: World, clouds: [SentCloud]) -> Game {
   var fresh = Game(world)
-  for flight in flights {
-    fresh.send(flight.shot)
-    for _ in 0..flight.ticks { _ = fresh.tick() }
+  for sent in clouds {
+    fresh.send(sent.shot)
+    for _ in 0..sent.ticks { _ = fresh.tick() }
   }
 
   fresh
@@ -22,7 +22,7 @@ test "a game is always as if the clouds that were taken back had never been sent
   set_time_limit(120s)
   world = trough(500, 552)
   var shot = Shot { heading: 90, push: 50, height: 1000 }
-  var played = Attempt(world, shot), flights = List<Flight>()
+  var played = Attempt(world, shot), clouds = List<SentCloud>()
 
   // Few generated lists would get as far as a second cloud, so each begins with one in the air.
   opening: List<Step> = [:send, :skip_ahead, :aim(Shot { ..shot, push: 60 }), :send, :tick]
@@ -35,25 +35,25 @@ test "a game is always as if the clouds that were taken back had never been sent
       }
       :send => {
         played.send()
-        if is_aiming { flights.push(Flight { shot }) }
+        if is_aiming { clouds.push(SentCloud { shot }) }
       }
       :tick | :skip_ahead => {
         ticks = if step == :tick { 1 } else { 150 }
         for _ in 0..ticks { _ = played.tick() }
-        if not flights.is_empty() { flights[flights.size - 1].ticks += ticks }
+        if not clouds.is_empty() { clouds[clouds.size - 1].ticks += ticks }
       }
       :take_back => {
         played.take_back()
-        shot = flights.pop()?.shot else shot
+        shot = clouds.pop()?.shot else shot
       }
       :start_over => {
         played.start_over()
-        shot = flights.first()?.shot else shot
-        flights.clear()
+        shot = clouds.first()?.shot else shot
+        clouds.clear()
       }
     }
 
-    expect played.game == replayed(world, flights) and played.shot == shot
+    expect played.game == replayed(world, clouds) and played.shot == shot
   }
 }
 

@@ -16,7 +16,7 @@ pub data World {
   cloud_count: Size,
 }
 
-// Where a cloud was at one tick, and how much it rained there.
+// Where a cloud was at one tick, and how much it rained there. A list of them is a track.
 pub data Waypoint { position: Vector, altitude: Int, rain: Int }
 
 pub fn Waypoint.below(self) -> Cell {
@@ -206,13 +206,13 @@ spec fn has_flown(world: World, before: Cloud, waypoint: Waypoint, after: Cloud?
     }
 }
 
-// Returns the flight that a shot would make, as far east as a column.
+// Returns the track that a shot would make, as far east as a column.
 pub fn World.forecast(self, shot: Shot, last_column: F64) -> List<Waypoint> {
-  var trial = Game(self), route = List<Waypoint>()
+  var trial = Game(self), track = List<Waypoint>()
   trial.send(shot)
   while trial.tick() is some(waypoint) and waypoint.position.x <= last_column {
-    route.push(waypoint)
+    track.push(waypoint)
   }
 
-  route
+  track
 }

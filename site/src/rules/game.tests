@@ -69,9 +69,9 @@ test "a forecast is the start of the real flight, even over wet ground" (shot: S
   world = trough(900, 900)
   var game = played(world, [low])
   game.send(shot)
-  route = world.forecast(shot, 70.0)
-  expect not route.is_empty()
-  for waypoint in route {
+  track = world.forecast(shot, 70.0)
+  expect not track.is_empty()
+  for waypoint in track {
     expect game.tick() == waypoint and waypoint.position.x <= 70.0
   }
 

@@ -3,7 +3,7 @@ ul { display: grid; gap: 0.5rem; margin: 0; padding: 0 }
 strong { color: var(--petals) }
 .condition, .amount { color: var(--haze); font-size: 0.8rem; font-variant-numeric: tabular-nums }
 b { color: var(--foreground); font-size: 0.9rem }
-.track { grid-column: 1 / -1; position: relative; height: 0.5rem; border-radius: 1rem; background: var(--night) }
+.bar { grid-column: 1 / -1; position: relative; height: 0.5rem; border-radius: 1rem; background: var(--night) }
 .window { position: absolute; inset-block: -0.2rem; border: 1.5px solid var(--petals); border-radius: 0.25rem }
 .fill { height: 100%; border-radius: 1rem 0 0 1rem; background: var(--water) }
 .flowering .fill { background: var(--petals) }
@@ -20,6 +20,6 @@ b { color: var(--foreground); font-size: 0.9rem }
 }
 
 @media (forced-colors: active) {
-  .track { outline: 1px solid }
-  .gauge .track .fill { background: Highlight }
+  .bar { outline: 1px solid }
+  .gauge .bar .fill { background: Highlight }
 }

@@ -32,7 +32,7 @@ view Gauge(cactus: Cactus, index: Int, drunk: Int) {
     <strong>{cactus.name}</strong>
     <span class="condition">{condition(cactus, drunk)}</span>
     <span class="amount"><b>"{drunk.with_commas()}"</b>" of {cactus.thirst}–{cactus.limit}"</span>
-    <div class="track">
+    <div class="bar">
       <div
         class="window"
         style.left="{percent(cactus, cactus.thirst)}%"
@@ -43,7 +43,7 @@ view Gauge(cactus: Cactus, index: Int, drunk: Int) {
   </li>
 }
 
-// The flooding limit is four fifths of the way along the track.
+// The flooding limit is four fifths of the way along the bar.
 fn percent(cactus: Cactus, units: Int) -> F64 { min(80.0 * F64(units) / F64(cactus.limit), 100.0) }
 
 fn condition(cactus: Cactus, drunk: Int) -> Text {

@@ -30,10 +30,10 @@ test "a cactus waits, swells and then flowers" {
   expect gauge(tab) == ["needs 73 more", "227 of 300–600"]
   expect not has_flower(tab, first_rain, "Alma")
 
-  (track, window) = (tab.bounding_box(css(".track")), tab.bounding_box(css(".window")))
-  expect tab.bounding_box(css(".fill")).width.is_near(track.width * 227.0 / 750.0, 1.0)
-  expect (window.x - track.x).is_near(track.width * 0.4, 1.0)
-  expect window.width.is_near(track.width * 0.4, 1.0)
+  (bar, window) = (tab.bounding_box(css(".bar")), tab.bounding_box(css(".window")))
+  expect tab.bounding_box(css(".fill")).width.is_near(bar.width * 227.0 / 750.0, 1.0)
+  expect (window.x - bar.x).is_near(bar.width * 0.4, 1.0)
+  expect window.width.is_near(bar.width * 0.4, 1.0)
 
   play(tab, straight)
   expect gauge(tab)[0] == "flowering"
@@ -70,6 +70,6 @@ test "a gauge that's far over its limit is filled to its end, and no further" {
   tab = after_playing(monsoon, [to_hugo_and_ines, to_hugo_and_ines])
   expect message(tab) == "That was too much for Hugo and Inés. Take the cloud back, or start over."
   expect totals(tab) == ["603", "716", "35"]
-  expect tab.bounding_boxes(css(".fill"))[..2] == tab.bounding_boxes(css(".track"))[..2]
+  expect tab.bounding_boxes(css(".fill"))[..2] == tab.bounding_boxes(css(".bar"))[..2]
   expect standings(tab, 2) == ["283 over", "336 over", "405 short"]
 }

@@ -19,7 +19,7 @@ canvas { position: absolute; inset: 0; width: 100%; height: 100% }
 .map-key span { display: flex; align-items: center; gap: 0.35em; padding: 0 0.5em; background: rgb(23 26 48 / 0.85); white-space: nowrap }
 i { width: 0.7em; height: 0.7em; border-radius: 50% }
 .forecast { background: #ffe08a }
-.flown { width: 1.2em; height: 2px; border-radius: 0; background: white }
+.logged { width: 1.2em; height: 2px; border-radius: 0; background: white }
 .rained { background: #55bcff }
 .damp { width: 1.4em; height: 1em; border: 0.2em solid #f2cf94; background: #5a4230 }
 

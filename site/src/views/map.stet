@@ -73,9 +73,9 @@ view Key() {
   <div class="map-key">
     if session.is_aiming { <span><i class="forecast"></i>"Forecast"</span> }
     if session.on_show is :entry(number) {
-      <span><i class="flown"></i>"Entry {number}"</span>
+      <span><i class="logged"></i>"Entry {number}"</span>
     }
-    if session.trail.any(waypoint => waypoint.rain > 0) {
+    if session.track.any(waypoint => waypoint.rain > 0) {
       <span><i class="rained"></i>"Rain"</span>
     }
     if not session.game.ground.damp.is_empty() {

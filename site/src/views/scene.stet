@@ -47,7 +47,7 @@ fn draw_frame(pen: Pen, now: F64) {
   seconds = if Window.matches_media("(prefers-reduced-motion: reduce)") { 0.0 } else { now }
   (world, ground, land) = (session.world, session.game.ground, session.land)
   water.draw_damp(pen, land.value, ground)
-  aiming.draw_trail(pen, world.terrain.value, land.value, session.trail)
+  aiming.draw_track(pen, world.terrain.value, land.value, session.track)
   water.draw_runoff(pen, land.value, ground, session.between_ticks)
   draw_meadows(pen, now)
   draw_cactuses(pen, now)
@@ -89,7 +89,7 @@ fn sighting() -> Sighting? {
   }
 
   cloud = try session.game.cloud
-  before = session.trail.get(session.trail.size - 2) else start
+  before = session.track.get(session.track.size - 2) else start
   climb = F64(cloud.altitude - before.altitude) * session.between_ticks
   Sighting {
     position: before.position.mix(cloud.position, session.between_ticks),

@@ -98,9 +98,9 @@ test "the gold dots lie under the coming flight, and end at the third ridge" {
   aim(tab, shot)
   wait(500ms)
   world = first_rain.world()
-  route = world.forecast(shot, 100.0)
+  track = world.forecast(shot, 100.0)
   for i in [10, 30, 50, 70] {
-    color = weather_at(tab, camera.surface_point(world.terrain.value, route[i].position))
+    color = weather_at(tab, camera.surface_point(world.terrain.value, track[i].position))
     expect ((color.r, color.g, color.b) == (255, 224, 138)) == (i < 70)
   }
 }
@@ -112,9 +112,9 @@ test "a flight leaves a white track, which is blue where it rained" {
   tab.type("Heading", "150")
   wait(500ms)
   world = first_rain.world()
-  route = world.forecast(shot, 100.0)
+  track = world.forecast(shot, 100.0)
   for (i, red) in [(4, 255), (20, 85), (40, 85)] {
-    expect weather_at(tab, camera.surface_point(world.terrain.value, route[i].position)).r == red
+    expect weather_at(tab, camera.surface_point(world.terrain.value, track[i].position)).r == red
   }
 }
 
@@ -129,8 +129,8 @@ test "the map shows the selected entry's track to its end, and no other" {
 
   world = first_rain.world()
   ends = shots.map(shot => {
-    route = world.forecast(shot, 120.0)
-    camera.surface_point(world.terrain.value, route[route.size - 3].position)
+    track = world.forecast(shot, 120.0)
+    camera.surface_point(world.terrain.value, track[track.size - 3].position)
   })
 
   for chosen in [0, 1] {

@@ -1,6 +1,6 @@
 .side-view { display: flex; flex-direction: column; height: clamp(6rem, 15dvh, 10rem); margin: 0 1rem 0.6rem }
 
-/* The words are outside the plots or along their tops, where no flight can cross them. */
+/* The words are outside the plots or along their tops, where no track can cross them. */
 .caption { display: flex; flex-wrap: wrap; justify-content: space-between; gap: 0 1rem; font-size: 0.75rem; line-height: 1rem }
 .plots { position: relative; display: flex; flex: 1; gap: 0.6rem; margin: 0.1rem 2.8rem 0 0 }
 .plot { --line: white; position: relative; flex-basis: 0; border-bottom: 2px solid #9b5a40; border-radius: 0.4rem 0.4rem 0 0; background: #ffffff10 }
@@ -17,7 +17,7 @@ b { margin-inline-end: 0.3rem; color: var(--foreground) }
 .ground { fill: #9b5a40 }
 .slopes { fill: color-mix(in srgb, var(--petals) 75%, var(--night)) }
 .rain { stroke: #3aaef8 }
-.flight { fill: none; stroke: var(--line); stroke-width: 2.5; stroke-linecap: round; stroke-linejoin: round }
+.track { fill: none; stroke: var(--line); stroke-width: 2.5; stroke-linecap: round; stroke-linejoin: round }
 
 /* Here the caption takes two lines, and keeps them so that the plot doesn't jump. */
 @media (width < 36rem) {
@@ -28,7 +28,7 @@ b { margin-inline-end: 0.3rem; color: var(--foreground) }
 
 /* A browser doesn't recolor a drawing, whatever it puts behind it. */
 @media (forced-colors: active) {
-  .flight, .forecast-end, .slopes { stroke: CanvasText }
+  .track, .forecast-end, .slopes { stroke: CanvasText }
   .levels { stroke: GrayText }
   .rain { stroke: Highlight }
 }

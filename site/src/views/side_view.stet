@@ -1,5 +1,5 @@
-// The flight seen from the side, over the ground that it crosses. West is on the left, as on the
-// map.
+// A cloud's track seen from the side, over the ground that it crosses. West is on the left, as on
+// the map.
 import ../picture/camera
 import ../rules/cloud { full_load }
 import ../rules/game { Waypoint }
@@ -21,20 +21,20 @@ pub view SideView() {
         <span class="kept">"Forecast ends with {kept.with_commas()} aboard"</span>
       }
     </div>
-    // Two flights cross different ground, so each has a plot of its own, at the same scale.
+    // Two tracks cross different ground, so each has a plot of its own, at the same scale.
     <div class="plots">
       <span class="mark" style.bottom="{100 * 1000 / top}%">"1,000 m"</span>
       <span class="mark" style.bottom="{100 * 2000 / top}%">"2,000 m"</span>
       match session.on_show {
-        :moving_cloud => <Plot kind={:moving} name="This cloud" route={session.trail}/>
-        :entry(number) => <Plot kind={:remembered} name="Entry {number}" route={session.trail}/>
+        :moving_cloud => <Plot kind={:moving} name="This cloud" track={session.track}/>
+        :entry(number) => <Plot kind={:logged} name="Entry {number}" track={session.track}/>
         :nothing => {}
       }
       if session.is_aiming {
         <Plot
           kind={:forecast}
           name="Forecast"
-          route={session.forecast}
+          track={session.forecast}
           width={if session.on_show == :nothing { camera.last_column } else { forecast_width }}
         />
       }
@@ -42,10 +42,10 @@ pub view SideView() {
   </section>
 }
 
-type Kind = remembered | forecast | moving
+type Kind = logged | forecast | moving
 
-view Plot(kind: Kind, name: Str, route: List<Waypoint>, width: F64 = camera.last_column) {
-  <div class="plot {kind.name}" class.current={kind != :remembered} style.flex-grow="{width}">
+view Plot(kind: Kind, name: Str, track: List<Waypoint>, width: F64 = camera.last_column) {
+  <div class="plot {kind.name}" class.current={kind != :logged} style.flex-grow="{width}">
     <svg
       viewBox="0 0 {width} {top}"
       preserveAspectRatio="none"
@@ -53,25 +53,26 @@ view Plot(kind: Kind, name: Str, route: List<Waypoint>, width: F64 = camera.last
       aria-label="{name}: the cloud's height, and the ground below it"
     >
       <path class="levels" d="M0 {top - 1000}h120 M0 {top - 2000}h120"/>
-      if kind == :forecast and route.last() is some(last) {
+      if kind == :forecast and track.last() is some(last) {
         <path class="forecast-end" d="M{last.position.x} 0v{top}"/>
       }
-      <Flight route={route}/>
+      <Profile track={track}/>
     </svg>
     <span class="whose">{name}</span>
   </div>
 }
 
-view Flight(route: List<Waypoint>) {
-  live flight = route.map(waypoint => "{waypoint.position.x},{top - waypoint.altitude}").join(" ")
+// A track, with the ground and the rain below it.
+view Profile(track: List<Waypoint>) {
+  live line = track.map(waypoint => "{waypoint.position.x},{top - waypoint.altitude}").join(" ")
 
-  if route.is_empty() { return }
-  <polygon class="ground" points={outline(route.map(ground_point))}/>
-  for i, stretch in stretches(route) key i {
+  if track.is_empty() { return }
+  <polygon class="ground" points={outline(track.map(ground_point))}/>
+  for i, stretch in stretches(track) key i {
     index = stretch.owner else continue
     <polygon class="slopes cactus-{index}" points={outline(stretch.points)}/>
   }
-  for i, waypoint in route key i {
+  for i, waypoint in track key i {
     if waypoint.rain == 0 { continue }
     x = waypoint.position.x
     <line
@@ -83,21 +84,21 @@ view Flight(route: List<Waypoint>) {
       stroke-width={F64(waypoint.rain).sqrt()}
     />
   }
-  <polyline class="flight" points="{@flight}"/>
+  <polyline class="track" points="{@line}"/>
 }
 
 // Ground that's all one cactus's slopes, or all nobody's.
 data Stretch { owner: Int?, points: List<Vector> }
 
 // Where the owner changes, one stretch meets the next halfway between two waypoints.
-fn stretches(route: [Waypoint]) -> List<Stretch> {
+fn stretches(track: [Waypoint]) -> List<Stretch> {
   var found = List<Stretch>()
-  for i, waypoint in route {
+  for i, waypoint in track {
     (owner, point) = (session.land.owner(waypoint.below()), ground_point(waypoint))
     if i == 0 {
       found.push(Stretch { owner, points: [] })
     } else if found[found.size - 1].owner != owner {
-      border = ground_point(route[i - 1]).mix(point, 0.5)
+      border = ground_point(track[i - 1]).mix(point, 0.5)
       found[found.size - 1].points.push(border)
       found.push(Stretch { owner, points: [border] })
     }

@@ -19,7 +19,7 @@ fn corners(tab: BrowserTab, selector: Str) -> List<Vector> {
 test "a high cloud glides dry over the ground that's under its track" {
   tab = open_game()
   aim(tab, too_high)
-  for tick, corner in corners(tab, ".current .flight") { expect corner.y == F64(2396 - 4 * tick) }
+  for tick, corner in corners(tab, ".current .track") { expect corner.y == F64(2396 - 4 * tick) }
   expect tab.count(css(".rain")) == 0 and tab.is_visible("Forecast ends with 1,000 aboard")
 
   terrain = first_rain.world().terrain
@@ -33,16 +33,16 @@ test "a high cloud glides dry over the ground that's under its track" {
   expect tab.count(css(".rain")) > 10
 
   // The forecast's figure is what the real cloud holds after as many ticks.
-  (promised, ticks) = (tab.texts(css(".kept")), corners(tab, ".current .flight").size)
+  (promised, ticks) = (tab.texts(css(".kept")), corners(tab, ".current .track").size)
   tab.click("Send the cloud")
   wait(50ms * ticks + 30ms)
   expect promised == ["Forecast ends with {tab.texts(css(".ledger dd"))[0]} aboard"]
 }
 
-test "the selected entry's whole flight and rain show beside the forecast, even once it's taken back" {
+test "the selected entry's whole track and rain show beside the forecast, even once it's taken back" {
   set_time_limit(120s)
   tab = open_game()
-  expect tab.count(css(".remembered .flight")) == 0
+  expect tab.count(css(".plot.logged .track")) == 0
   shots = [2400, 1200].map(height => Shot { heading: 90, push: 50, height })
   for shot in shots {
     play(tab, shot)
@@ -50,25 +50,25 @@ test "the selected entry's whole flight and rain show beside the forecast, even 
   }
 
   tab.type("Heading", "100")
-  forecast = corners(tab, ".current .flight")
+  forecast = corners(tab, ".current .track")
   expect 69.0 < forecast[forecast.size - 1].x <= 70.0
   for i, shot in shots {
     tab.click("Entry {i + 1}")
-    flown = first_rain.world().forecast(shot, 120.0)
-    drawn = corners(tab, ".remembered .flight")
-    expect drawn.map(corner => corner.y) == flown.map(waypoint => F64(waypoint.altitude))
+    track = first_rain.world().forecast(shot, 120.0)
+    drawn = corners(tab, ".plot.logged .track")
+    expect drawn.map(corner => corner.y) == track.map(waypoint => F64(waypoint.altitude))
     expect drawn[0].x < 7.0 and drawn[drawn.size - 1].x > 118.0
-    expect tab.count(css(".remembered .rain")) == flown.count(waypoint => waypoint.rain > 0)
-    expect corners(tab, ".current .flight") == forecast
+    expect tab.count(css(".plot.logged .rain")) == track.count(waypoint => waypoint.rain > 0)
+    expect corners(tab, ".current .track") == forecast
   }
 
   // A cloud in the air has the view to itself, and leaves no track if it's taken back there.
-  selected = corners(tab, ".remembered .flight")
+  selected = corners(tab, ".plot.logged .track")
   tab.click("Send the cloud")
   wait(1s)
-  expect tab.count(css(".remembered .flight")) == 0
+  expect tab.count(css(".plot.logged .track")) == 0
   tab.click("Take back")
-  expect corners(tab, ".remembered .flight") == selected
+  expect corners(tab, ".plot.logged .track") == selected
 }
 
 // The cactus whose color the ground has at a column.
@@ -91,19 +91,19 @@ test "the ground has the color of the cactus that it drains to" {
   shot = to_hugo_and_ines
   play(tab, shot)
   world = monsoon.world()
-  (land, flown) = (Survey(world), world.forecast(shot, 120.0))
+  (land, track) = (Survey(world), world.forecast(shot, 120.0))
   var seen = Set<Int?>()
-  for i in 0..flown.size by 3 {
-    (column, owner) = (flown[i].position.x, land.owner(flown[i].below()))
+  for i in 0..track.size by 3 {
+    (column, owner) = (track[i].position.x, land.owner(track[i].below()))
     seen.add(owner)
-    expect color_at_column(tab, ".remembered", column) == owner
+    expect color_at_column(tab, ".plot.logged", column) == owner
     expect color_at_column(tab, ".current", column) == if column <= 70.0 { owner } else { none }
   }
 
   expect seen.size == 4
 }
 
-test "no flight can cross a label" {
+test "no track can cross a label" {
   set_time_limit(120s)
   tab = open_game()
   play(tab, straight)
@@ -127,25 +127,25 @@ test "an entry and the forecast have separate plots, which say whose they are" {
   expect tab.texts(css(".whose")) == ["Forecast"]
   play(tab, to_hugo_and_ines)
   tab.type("Heading", "100")
-  expect tab.texts(css(".remembered .whose, .forecast .whose")) == ["Entry 1", "Forecast"]
+  expect tab.texts(css(".plot.logged .whose, .forecast .whose")) == ["Entry 1", "Forecast"]
   for (width, height) in [(1280, 800), (1366, 625), (390, 800)] {
     tab.resize(width, height)
-    (flown, coming) = (tab.bounding_box(css(".remembered")), tab.bounding_box(css(".current")))
-    expect flown.x + flown.width < coming.x
-      and flown.y == coming.y
-      and flown.height == coming.height
-    expect (flown.width / 119.0).is_near(coming.width / 72.0, 0.01)
+    (logged, coming) = (tab.bounding_box(css(".plot.logged")), tab.bounding_box(css(".current")))
+    expect logged.x + logged.width < coming.x
+      and logged.y == coming.y
+      and logged.height == coming.height
+    expect (logged.width / 119.0).is_near(coming.width / 72.0, 0.01)
   }
 
-  // The highest flight passes under the label.
+  // The highest track passes under the label.
   tab.type("Height", "2400")
   tab.resize(1366, 625)
   label = tab.bounding_box(css(".current .whose"))
-  expect label.y + label.height < tab.bounding_box(css(".current .flight")).y
+  expect label.y + label.height < tab.bounding_box(css(".current .track")).y
 
   aim(tab, to_juana)
   tab.click("Send the cloud")
   expect tab.texts(css(".whose")) == ["This cloud"]
   tab.click("Skip ahead")
-  expect tab.texts(css(".whose")) == ["Entry 2"] and tab.count(css(".flight")) == 1
+  expect tab.texts(css(".whose")) == ["Entry 2"] and tab.count(css(".track")) == 1
 }
