@@ -128,18 +128,6 @@ pub fn Attempt.start_over(edit self) {
 
 // The functions below are only for proofs, since a claim can't make a call that edits.
 
-// Taking a cloud back undoes it entirely, however long it flew and wherever the player aimed next.
-pub fn is_undone(start: Attempt, ticks: Size, next_aim: Shot) -> ProofOnly<Bool> {
-  claim if start.game.phase() == :aiming { result }
-
-  var played = copy start
-  played.send()
-  for _ in 0..ticks { _ = played.tick() }
-  played.aim(next_aim)
-  played.take_back()
-  proof_only(identical(played, start))
-}
-
 pub fn after_sending(take played: Game, shot: Shot) -> Game {
   played.send(shot)
   played

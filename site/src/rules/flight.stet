@@ -80,6 +80,8 @@ pub data Report {
 // enough soaked in to account for the rest of that rain.
 pub spec fn Report.adds_up(self) -> Bool {
   drunk = @shares.sum(share => share.drunk)
+
+  // The number is written out, so that a slip in `full_load` fails a proof.
   drunk + @soaked_in + @ran_off + @carried_off == 1000
     and @soaked_in >= 0
     and @ran_off >= 0

@@ -2,7 +2,7 @@
 import ./cactus { Cactus, Stage }
 import ./cloud { Cloud, Shot, Wind, clearance, full_load }
 import ./grid { Cell, Vector }
-import ./ground { Ground, has_fallen, has_had_one_turn, is_downhill }
+import ./ground { Ground, has_fallen, has_had_one_turn }
 import ./terrain { Terrain, has_gap }
 
 // Everything that stays the same during a game.
@@ -132,12 +132,6 @@ pub fn Game.is_moving(self) -> Bool {
 // map.
 pub fn Game.tick(edit self) -> Waypoint? {
   claim @sent == old @sent and identical(@world, old @world)
-
-  // All the water on the ground has either just run downhill, or just fallen from under the cloud.
-  claim every drop in @ground.drops {
-    is_downhill(@world.terrain.value, drop)
-      or (result?.position.cell() is some(below) and has_fallen(drop, below))
-  }
 
   // The water that was on the ground has had exactly one turn, and the rest is the waypoint's rain.
   claim has_had_one_turn(

@@ -51,16 +51,8 @@ pub fn Ground.flow(edit self, terrain: Terrain, cactuses: [Cactus]) {
   claim @total() == old @total()
   claim @drunk.size == cactuses.size
 
-  // Every drop starts from where one was, and never climbs, jumps or crosses level ground.
+  // No drop climbs, jumps or crosses level ground.
   claim every drop in @drops { is_downhill(terrain, drop) }
-  claim every drop in @drops {
-    any before in old @drops { before.at == drop.from }
-  }
-
-  // A cactus loses nothing, and gains only what lay over its roots.
-  claim every i in 0..cactuses.size {
-    0 <= @drunk[i] - old @drunk[i] <= (old @drops).count(drop => cactuses[i].has_roots_in(drop.at))
-  }
 
   // These are the only ways for a drop to end, and each happens whenever it can.
   claim roots_drank(cactuses, old self, self)

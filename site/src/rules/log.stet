@@ -14,6 +14,7 @@ pub type FlightLog {
   pub readonly selected: Int? = none,
   pub readonly last_number: Int = 0,
 }
+  // The 20 is written out, here and in `with_room`, so that a slip in `capacity` fails a proof.
   claim @entries.size <= 20 and @last_number >= 0
   claim every i, entry in @entries {
     1 <= entry.number <= @last_number

@@ -18,6 +18,7 @@ pub fn Terrain.height(self, cell: Cell) -> Elevation { @heights[cell.index()] }
 pub fn Terrain.is_sea(self, cell: Cell) -> Bool { @height(cell) == 0 }
 
 pub fn Terrain.is_rock(self, cell: Cell) -> Bool {
+  // The number is written out, so that a slip in `rock_line` fails this proof.
   claim result == (@height(cell) >= 900)
 
   @height(cell) >= rock_line

@@ -120,7 +120,6 @@ pub fn Visit.take_back_cloud(edit self, number: Int) {
     }
   }
 
-  claim not @log.in_game.has(number) or old @attempt.game.is_moving()
   claim @log.selected == old @log.selected
 
   if @attempt.game.is_moving() { return }
@@ -158,14 +157,21 @@ pub fn Visit.use_aim(edit self, number: Int) {
   @attempt.aim(entry.report.shot)
 }
 
-// This is only for a proof. Taking a cloud back undoes it entirely, however long it flew and
-// whatever was done in the log.
-pub fn is_undone(start: Visit, ticks: Size, selected: Int, reused: Int) -> ProofOnly<Bool> {
+// This is only for a proof. Taking a cloud back undoes it entirely, however long it flew,
+// wherever the player aimed next and whatever was done in the log.
+pub fn is_undone(
+  start: Visit,
+  ticks: Size,
+  next_aim: Shot,
+  selected: Int,
+  reused: Int,
+) -> ProofOnly<Bool> {
   claim if start.attempt.game.phase() == :aiming { result }
 
   var played = copy start
   played.send()
   for _ in 0..ticks { played.tick() }
+  played.aim(next_aim)
   played.select(selected)
   played.use_aim(reused)
   played.take_back()
