@@ -10,6 +10,12 @@
   --water: #7fd3ff;
   --flood: #ff9470;
   --banner-height: 6.5rem;
+
+  /* The map's width over its height, which is the picture's in src/picture/camera.stet. */
+  --map-shape: 12 / 7;
+
+  /* The side view keeps to this, except in a window that's very short or very tall. */
+  --side-view-height: 15dvh;
 }
 
 /* These match the colors in src/picture/saguaro.stet. */
@@ -44,13 +50,15 @@ dialog { background: var(--dusk) }
   .level { --banner-kept: 0rem }
   .level:has(.reward) { --banner-kept: var(--banner-height) }
   .scenery { position: sticky; top: calc(var(--banner-kept) - var(--banner-height)); z-index: 1; background: var(--night) }
-  aside * { scroll-margin-top: calc(var(--banner-kept) + 100vw * 7 / 12 + 15dvh + 2rem) }
+
+  /* What's scrolled into view has to stop below all that stays. The 2rem is for the line of totals. */
+  aside * { scroll-margin-top: calc(var(--banner-kept) + 100vw / (var(--map-shape)) + var(--side-view-height) + 2rem) }
 }
 
 /* A swipe on the map aims, and doesn't scroll. So where the map could fill the screen, it leaves a
    thumb's width on each side. It's also short enough to be seen whole, with the totals below it. */
 @media (width < 56rem) and (orientation: landscape) {
-  .table { width: min(100% - 2 * 48px, (100svh - 3rem) * 12 / 7); margin-inline: auto }
+  .table { width: min(100% - 2 * 48px, (100svh - 3rem) * var(--map-shape)); margin-inline: auto }
 }
 
 /* On a wide screen the whole game fits in the window, and the map takes the room that's left. */
@@ -62,7 +70,7 @@ dialog { background: var(--dusk) }
   .stage { container-type: size; display: grid; place-items: end center }
 
   /* The banner can take 5.7rem, and only the top tenth of the map is clear of a waiting cloud. */
-  .table { width: min(100cqw, min(100cqh, (100cqh - 5.7rem) / 0.9) * 12 / 7) }
+  .table { width: min(100cqw, min(100cqh, (100cqh - 5.7rem) / 0.9) * var(--map-shape)) }
 }
 
 /* A window this flat has width that the map can't use, so the log gets a column of its own. */

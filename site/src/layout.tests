@@ -1,6 +1,7 @@
 // Where the page's parts go, on screens of every size. Each part's insides are tested beside it.
 import test_tabs { BoundingBox, BrowserTab, css, wait }
 import ./levels
+import ./picture/camera
 import ./player {
   add_entries, aim, entry_names, message, open_game, open_level, open_touch_screen, play,
   play_by_keys, readings, totals,
@@ -71,6 +72,16 @@ test "nothing is wider than the screen, on any level or in any dialog" {
     wait(1s)
     expect_to_fit(tab)
     tab.press("escape")
+  }
+}
+
+test "the map has the shape of its picture, in each of the layouts" {
+  set_time_limit(120s)
+  tab = open_game()
+  for (width, height) in [(390, 800), (844, 390), (1280, 800), (1366, 625)] {
+    tab.resize(width, height)
+    map = tab.bounding_box(css(".map"))
+    expect (map.width / map.height).is_near(camera.width / camera.height, 0.001)
   }
 }
 

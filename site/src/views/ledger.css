@@ -5,6 +5,13 @@ dt, dd { margin: 0 }
 dd { font-size: 0.85rem; text-align: end; font-variant-numeric: tabular-nums }
 i { display: inline-block; width: 0.55rem; height: 0.55rem; margin-inline-end: 0.5rem; border-radius: 50% }
 
+/* A place has the same color in the bar and beside its figure. */
+.in_cloud { background: #f2f5ff }
+.on_ground { background: #3aaef8 }
+.in_cactuses { background: #5cc47c }
+.soaked_in { background: #e2b070 }
+.off_map { background: #6f769f }
+
 /* Only its color ties a part of the bar to its figure, so that stays, with an edge round it. */
 @media (forced-colors: active) {
   .shares { height: 0.75rem; border: 1px solid }
@@ -12,5 +19,5 @@ i { display: inline-block; width: 0.55rem; height: 0.55rem; margin-inline-end: 0
   i { forced-color-adjust: none; box-sizing: content-box; border: 1px solid CanvasText }
 
   /* The cloud's white would pass for an empty bar in a light theme. */
-  .shares div:first-child, dt:first-child i { background-color: CanvasText !important }
+  .in_cloud { background: CanvasText }
 }

@@ -3,12 +3,13 @@ import ../rules/cloud { full_load }
 import ../rules/game { Ledger }
 import ../session
 
-table Place   | label: Str               | color: Literal {
-  in_cloud    | "In the cloud"           | "#f2f5ff"
-  on_ground   | "Running downhill"       | "#3aaef8"
-  in_cactuses | "Drunk by cactuses"      | "#5cc47c"
-  soaked_in   | "Soaked into the ground" | "#e2b070"
-  off_map     | "Gone off the map"       | "#6f769f"
+// Each place's name is also the class that gives it its color.
+table Place   | label: Str {
+  in_cloud    | "In the cloud"
+  on_ground   | "Running downhill"
+  in_cactuses | "Drunk by cactuses"
+  soaked_in   | "Soaked into the ground"
+  off_map     | "Gone off the map"
 }
 
 fn units_in(ledger: Ledger, place: Place) -> Int {
@@ -32,15 +33,12 @@ pub view WaterLedger() {
     </header>
     <div class="shares">
       for place in Place.all {
-        <div
-          style.flex-grow="{units_in(@ledger, place)}"
-          style.background-color={place.color}
-        ></div>
+        <div class={place.name} style.flex-grow="{units_in(@ledger, place)}"></div>
       }
     </div>
     <dl>
       for place in Place.all {
-        <dt><i style.background-color={place.color}></i>{place.label}</dt>
+        <dt><i class={place.name}></i>{place.label}</dt>
         <dd>{units_in(@ledger, place).with_commas()}</dd>
       }
     </dl>

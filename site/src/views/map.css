@@ -1,4 +1,4 @@
-.map { position: relative; aspect-ratio: 12 / 7; user-select: none }
+.map { position: relative; aspect-ratio: var(--map-shape); user-select: none }
 .aiming { cursor: crosshair; touch-action: pinch-zoom }
 canvas { position: absolute; inset: 0; width: 100%; height: 100% }
 

@@ -1,4 +1,4 @@
-.side-view { display: flex; flex-direction: column; height: clamp(6rem, 15dvh, 10rem); margin: 0 1rem 0.6rem }
+.side-view { display: flex; flex-direction: column; height: clamp(6rem, var(--side-view-height), 10rem); margin: 0 1rem 0.6rem }
 
 /* The words are outside the plots or along their tops, where no track can cross them. */
 .caption { display: flex; flex-wrap: wrap; justify-content: space-between; gap: 0 1rem; font-size: 0.75rem; line-height: 1rem }
