@@ -1,6 +1,6 @@
 import test_tabs { css, wait }
 import ../player {
-  after_playing, aim, entry_names, message, open_game, open_level, readings, tally,
+  after_playing, aim, entry_names, message, open_game, open_level, readings, stars, tally,
 }
 import ../samples { crosswind, straight, to_dalia }
 
@@ -21,6 +21,7 @@ test "the solution wins, even after a wasted cloud" {
   }
 
   expect message(tab) == "The desert is in flower, with 2 clouds."
+  expect stars(tab, crosswind) == "★★★"
 }
 
 test "after a flood, Solution can only start over" {
